@@ -1,0 +1,16 @@
+# Notes
+
+## Open questions
+- **How many substitutions are allowed?** SPEC.md only says that they're bounded. A swap that a
+  position's type forces is free, and the caller allows 0, 1 or 2 guesses in each field on top.
+- **Is a repaired field safe to use without a look?** A check digit has ten values, so an error that
+  isn't a look-alike can be "repaired" into another wrong value. A repaired field is therefore never
+  called verified, and the service decides whether a person looks.
+
+## Rules that must always hold
+1. A checked field is repaired only when exactly one allowed candidate passes its checks.
+2. A field is called verified only if it passes every check digit that covers it, just as scanned.
+3. Every character that's changed is listed as a repair, and is only ever swapped for a look-alike.
+4. A name is never reported as verified.
+5. A name that fills its field is marked as possibly cut short.
+6. No scan, however garbled, crashes the reader or makes it search without bound.
