@@ -1,0 +1,24 @@
+import ./specimens
+
+test "each specimen has its own layout" {
+  expect specimens.all.map(scan => Zone.of(scan).layout) == [:td1, :td2, :td3, :mrv_a, :mrv_b]
+}
+
+test "spaces, blank lines and carriage returns are dropped" {
+  untidy = "\n  " + specimens.td3.replace("<<", "< <").replace("\n", "\t\r\n\r\n") + "\n"
+  expect Zone.of(untidy) == Zone.of(specimens.td3)
+}
+
+test "a character counts as one, however many bytes it has" {
+  expect Zone.of(specimens.td3.replace("ANNA", "ÅNNA")).layout == :td3
+}
+
+test "lines of any other length are refused" {
+  expect Zone.of("") fails UnknownLayout { line_lengths: [] }
+  expect Zone.of(specimens.td3.replace("ANNA", "ANA")) fails UnknownLayout {
+    line_lengths: [43, 44],
+  }
+
+  expect Zone.of(specimens.td3.replace("\n", "")) fails UnknownLayout { line_lengths: [88] }
+  expect Zone.of(specimens.td2 + "\nPASSPORT") fails UnknownLayout { line_lengths: [36, 36, 8] }
+}
