@@ -14,3 +14,9 @@
 4. A name is never reported as verified.
 5. A name that fills its field is marked as possibly cut short.
 6. No scan, however garbled, crashes the reader or makes it search without bound.
+
+## Other rules
+- A birth date is in the latest century that doesn't put it after today, so a holder who is 100 or
+  older is read as a child. Any part of it may be unknown (`<<`, or `00` for a month or a day).
+- An expiry date has to be whole, and its year is from 49 years ago to 50 years ahead. A document
+  that has expired is read like any other.
