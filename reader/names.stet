@@ -1,0 +1,41 @@
+// Reads the name field, which is SURNAME<<GIVEN<NAMES and then fillers to the end.
+
+// The words of each part are separated by spaces. Either part may be empty, but not both.
+pub data Name {
+  surname: Text,
+  given_names: Text,
+  // The name fills its field, so the issuer may have had to leave some of it out.
+  may_be_cut_short: Bool,
+}
+
+pub fn parse(chars: [Char]) -> Name? {
+  if not chars.all(char => char is 'A'..='Z' | '<') { return none }
+
+  // A letter in the padding is either noise or a part of the name, and only the image can tell.
+  end = padding_start(chars)
+  if chars[end..].any(char => char != '<') { return none }
+  if chars.all(char => char == '<') { return none }
+
+  surname_end = double_filler(chars, 0)
+  Name {
+    surname: words(chars[..surname_end]),
+    given_names: words(chars[surname_end..]),
+    may_be_cut_short: chars.last() != '<',
+  }
+}
+
+// The first double filler ends the surname, and the next one, which may overlap it, ends the name.
+fn padding_start(chars: [Char]) -> Size { double_filler(chars, double_filler(chars, 0) + 1) }
+
+// Returns where two fillers next stand together, or else the end.
+fn double_filler(chars: [Char], from: Int) -> Size {
+  require from >= 0
+
+  for at in from..chars.size - 1 {
+    if chars[at] == '<' and chars[at + 1] == '<' { return at }
+  }
+
+  chars.size
+}
+
+fn words(chars: [Char]) -> Text { Text.from_chars(chars).replace("<", " ").trim() }
