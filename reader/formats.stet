@@ -1,0 +1,78 @@
+// Reads each format of field. A function here returns none if its field fails a check.
+
+import time { Date }
+import ./check_digit
+import ./dates { BirthDate, Today }
+import ./layout { Layout }
+import ./names
+import ./slots { Format }
+import ./states
+
+pub type Sex = female | male | unspecified
+
+// Whether the characters pass all the checks that their field can make by itself.
+pub fn passes(format: Format, chars: [Char], today: Today) -> Bool {
+  match format {
+    :document_code => document_code(chars) is not none
+    :state => states.parse(chars) is not none
+    :name => names.parse(chars) is not none
+    :number => number(chars) is not none
+    :birth_date => birth_date(chars, today) is not none
+    :sex => sex(chars) is not none
+    :expiry_date => expiry_date(chars, today) is not none
+    :personal_number => personal_number(chars) is not none
+    :free_text => free_text(chars) is not none
+    :digit => chars is ['0'..='9']
+  }
+}
+
+pub fn document_code(chars: [Char]) -> Text? {
+  if chars is ['P' | 'V' | 'I' | 'A' | 'C', 'A'..='Z' | '<'] { free_text(chars) } else { none }
+}
+
+// A number starts at the left of its field, which also rules out a blank one.
+pub fn number(chars: [Char]) -> Text? {
+  if chars.first() == '<' { return none }
+  free_text(try check_digit.strip(chars))
+}
+
+pub fn birth_date(chars: [Char], today: Today) -> BirthDate? {
+  dates.birth_date(try check_digit.strip(chars), today)
+}
+
+pub fn expiry_date(chars: [Char], today: Today) -> Date? {
+  dates.expiry_date(try check_digit.strip(chars), today)
+}
+
+// Doc 9303 asks for a filler where the page shows X, but some issuers write the X.
+pub fn sex(chars: [Char]) -> Sex? {
+  match chars {
+    ['F'] => :female
+    ['M'] => :male
+    ['<' | 'X'] => :unspecified
+    else => none
+  }
+}
+
+// Returns what's in each place that the layout has for optional data.
+pub fn optional_data(layout: Layout, chars: [Char]) -> List<Text>? {
+  match layout {
+    :td1 => {
+      second_start = chars.size - 11
+      [try free_text(try chars.slice(0, second_start)), try free_text(chars[second_start..])]
+    }
+    :td3 => [try personal_number(chars)]
+    :td2 | :mrv_a | :mrv_b => [try free_text(chars)]
+  }
+}
+
+// A blank one may have a filler for its check digit.
+fn personal_number(chars: [Char]) -> Text? {
+  if chars.all(char => char == '<') { "" } else { free_text(try check_digit.strip(chars)) }
+}
+
+// A filler inside the text stands for a space or a punctuation mark, and is kept.
+fn free_text(chars: [Char]) -> Text? {
+  if not chars.all(char => char is '0'..='9' | 'A'..='Z' | '<') { return none }
+  Text.from_chars(chars).trim_chars("<")
+}
