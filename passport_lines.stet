@@ -1,1 +1,57 @@
 // Reads the machine-readable lines of a travel document, as ICAO Doc 9303 lays them out.
+
+import time { Date }
+import ./reader/dates { BirthDate, Today }
+import ./reader/findings { Finding }
+import ./reader/formats { Sex }
+import ./reader/layout { Layout, UnknownLayout, Zone }
+import ./reader/names { Name }
+import ./reader/readings { Reading }
+import ./reader/slots { Field }
+import ./reader/states
+
+pub data Document {
+  layout: Layout,
+  // Such as P for a passport, V for a visa, ID for a card or AC for a crew member's certificate.
+  document_code: Reading<Text>,
+  issuing_state: Reading<Text>,
+  // A name has no check digit, so this is only ever unchecked or unreadable.
+  name: Reading<Name>,
+  number: Reading<Text>,
+  nationality: Reading<Text>,
+  birth_date: Reading<BirthDate>,
+  sex: Reading<Sex>,
+  expiry_date: Reading<Date>,
+  // The issuer's own data, such as a personal number. TD1 has two places for it, and the other
+  // layouts have one.
+  optional_data: Reading<List<Text>>,
+}
+
+// Reads a document's recognized lines, which are separated by line breaks. Today's date decides the
+// century of each date.
+export fn read_document(scan: Str, today: Today) -> Document fails UnknownLayout {
+  zone = Zone.of(scan)
+  found = findings.of(zone, today)
+  Document {
+    layout: zone.layout,
+    document_code: reading_of(found, :document_code, formats.document_code),
+    issuing_state: reading_of(found, :issuing_state, states.parse),
+    name: reading_of(found, :name, names.parse),
+    number: reading_of(found, :number, formats.number),
+    nationality: reading_of(found, :nationality, states.parse),
+    birth_date: reading_of(found, :birth_date, chars => formats.birth_date(chars, today)),
+    sex: reading_of(found, :sex, formats.sex),
+    expiry_date: reading_of(found, :expiry_date, chars => formats.expiry_date(chars, today)),
+    optional_data: reading_of(
+      found,
+      :optional_data,
+      chars => formats.optional_data(zone.layout, chars),
+    ),
+  }
+}
+
+fn reading_of<T>(found: [Finding], field: Field, parse: fn([Char]) -> T?) -> Reading<T> {
+  finding =
+    found.first_where(each => each.slot.field == field) else panic("every layout has this field")
+  finding.reading.map(chars => parse(chars) else panic("a reading has passed its field's checks"))
+}
