@@ -20,3 +20,8 @@
   older is read as a child. Any part of it may be unknown (`<<`, or `00` for a month or a day).
 - An expiry date has to be whole, and its year is from 49 years ago to 50 years ahead. A document
   that has expired is read like any other.
+- The look-alikes are 0, O, D and Q; 1 and I; 2 and Z; 5 and S; 6 and G; 8 and B; and K read for `<`.
+  Any other character that doesn't belong, such as a lower-case letter, makes its field unreadable.
+- A field that passes its checks as scanned is never changed.
+- A state or a nationality has to be a code of ISO 3166 or Doc 9303, which reader/states.stet lists.
+  Germany's is returned as `D`.

@@ -1,8 +1,9 @@
 // Reads the machine-readable lines of a travel document, as ICAO Doc 9303 lays them out.
 
 import time { Date }
+import ./reader/candidates { Guesses }
 import ./reader/dates { BirthDate, Today }
-import ./reader/findings { Finding }
+import ./reader/findings { Finding, Swap }
 import ./reader/formats { Sex }
 import ./reader/layout { Layout, UnknownLayout, Zone }
 import ./reader/names { Name }
@@ -25,13 +26,20 @@ pub data Document {
   // The issuer's own data, such as a personal number. TD1 has two places for it, and the other
   // layouts have one.
   optional_data: Reading<List<Text>>,
+  // Every character that was changed to get these values, in reading order.
+  repairs: List<Swap>,
 }
 
 // Reads a document's recognized lines, which are separated by line breaks. Today's date decides the
 // century of each date.
-export fn read_document(scan: Str, today: Today) -> Document fails UnknownLayout {
+//
+// A field that fails its checks is searched for look-alike characters. A swap that a position's
+// type forces, such as O to 0 in a date, is always tried. max_guesses limits the other swaps in
+// each field, and 1 suits most scans.
+export fn read_document(scan: Str, today: Today, max_guesses: Guesses) -> Document
+    fails UnknownLayout {
   zone = Zone.of(scan)
-  found = findings.of(zone, today)
+  found = findings.of(zone, today, max_guesses)
   Document {
     layout: zone.layout,
     document_code: reading_of(found, :document_code, formats.document_code),
@@ -47,7 +55,12 @@ export fn read_document(scan: Str, today: Today) -> Document fails UnknownLayout
       :optional_data,
       chars => formats.optional_data(zone.layout, chars),
     ),
+    repairs: in_reading_order(found.flat_map(finding => finding.repairs(zone))),
   }
+}
+
+fn in_reading_order(swaps: [Swap]) -> List<Swap> {
+  swaps.sorted_by(each => (each.line, each.column))
 }
 
 fn reading_of<T>(found: [Finding], field: Field, parse: fn([Char]) -> T?) -> Reading<T> {

@@ -2,7 +2,7 @@ import ./reader/specimens
 
 const today = Date { year: 2027, month: 1, day: 8 }
 
-fn scanned(scan: Str) -> Document { read_document(scan, today) }
+fn scanned(scan: Str) -> Document { read_document(scan, today, 1) }
 
 test "a clean passport is read in full" {
   expect scanned(specimens.td3) == Document {
@@ -20,6 +20,7 @@ test "a clean passport is read in full" {
     sex: :unchecked(:female),
     expiry_date: :verified(Date { year: 2012, month: 4, day: 15 }),
     optional_data: :verified(["ZE184226B"]),
+    repairs: [],
   }
 }
 
@@ -45,4 +46,47 @@ test "a field that fails its checks is returned as it was scanned" {
 
 test "text with no known layout is refused" {
   expect scanned("PASSPORT") fails UnknownLayout { line_lengths: [8] }
+}
+
+// Each repair as "field line:column scanned>replacement".
+fn described(swaps: [Swap]) -> List<Text> {
+  swaps.map(each => "{each.field.name} {each.line}:{each.column} {each.scanned}>{each.replacement}")
+}
+
+test "letters in a date are repaired by their type, without a guess" {
+  passport = read_document(specimens.td3.replace("7408122", "74OBI2Z"), today, 0)
+  expect passport.birth_date == :repaired(BirthDate { year: 1974, month: 8, day: 12 })
+  expect described(passport.repairs)
+    == ["birth_date 2:16 O>0", "birth_date 2:17 B>8", "birth_date 2:18 I>1", "birth_date 2:20 Z>2"]
+}
+
+test "a date isn't repaired if its check digit then fails" {
+  passport = scanned(specimens.td3.replace("7408122", "74O8132"))
+  expect passport.birth_date == :unreadable("74O8132") and passport.repairs == []
+}
+
+test "a number is repaired when one candidate passes" {
+  scan = specimens.td3.replace("L898902C3", "L8989O2C3")
+  expect scanned(scan).number == :repaired("L898902C3")
+  expect described(scanned(scan).repairs) == ["number 2:6 O>0"]
+  expect read_document(scan, today, 0).number == :unreadable("L8989O2C36")
+}
+
+test "a number is left alone when several candidates pass" {
+  passport = scanned(specimens.td3.replace("L898902C3", "LB98902C3"))
+  expect passport.number == :ambiguous(["L898902C3", "LB9B902C3", "LB9890ZC3"])
+  expect passport.repairs == []
+}
+
+test "a second guess can make a number ambiguous" {
+  scan = specimens.td2.replace("D23145890", "D2314589O")
+  expect read_document(scan, today, 1).number == :repaired("D23145890")
+  expect read_document(scan, today, 2).number is :ambiguous([_, _, _, _])
+}
+
+test "codes are repaired, and stay unchecked" {
+  card = scanned(specimens.td1.replace("I<UTO", "1<NL0").replace("9UTO", "9GB0"))
+  expect card.document_code == :unchecked("I") and card.issuing_state == :unchecked("NLD")
+  expect card.nationality == :ambiguous(["GBO", "GBD"])
+  expect described(card.repairs) == ["document_code 1:1 1>I", "issuing_state 1:5 0>D"]
 }

@@ -1,21 +1,54 @@
 // Decides what each field of a zone says, and how sure that is.
 
+import ./candidates { Guesses }
 import ./dates { Today }
 import ./formats
 import ./layout { Zone }
 import ./readings { Reading }
-import ./slots { Slot }
+import ./slots { Field, Slot }
 
 pub data Finding { slot: Slot, reading: Reading<List<Char>> }
 
-pub fn of(zone: Zone, today: Today) -> List<Finding> {
-  slots.of(zone).map(slot => Finding { slot, reading: judge(slot, slot.scanned(zone), today) })
+// One character, and what it's read as instead. Lines and columns count from 1, and leave out
+// spaces and blank lines.
+pub data Swap { field: Field, line: Size, column: Size, scanned: Char, replacement: Char }
+
+pub fn of(zone: Zone, today: Today, guesses: Guesses) -> List<Finding> {
+  slots.of(zone).map(slot => {
+    scanned = slot.scanned(zone)
+    passing = search(slot, scanned, today, guesses)
+    Finding { slot, reading: judge(scanned, passing, slot.format.has_check_digit) }
+  })
 }
 
-fn judge(slot: Slot, scanned: [Char], today: Today) -> Reading<List<Char>> {
-  if not formats.passes(slot.format, scanned, today) {
-    return :unreadable(Text.from_chars(scanned))
+// Lists the characters in which the reading differs from the scan.
+pub fn Finding.repairs(self, zone: Zone) -> List<Swap> {
+  chars = @reading.settled() else return []
+  var repairs = List<Swap>()
+  for index, at in @slot.positions {
+    if chars[index] != zone.chars[at] { repairs.push(swap_at(zone, @slot.field, at, chars[index])) }
   }
 
-  if slot.format.has_check_digit { :verified(scanned) } else { :unchecked(scanned) }
+  repairs
+}
+
+fn swap_at(zone: Zone, field: Field, at: Size, replacement: Char) -> Swap {
+  width = zone.layout.width
+  Swap { field, line: at / width + 1, column: at % width + 1, scanned: zone.chars[at], replacement }
+}
+
+// Returns the candidates that pass a field's own checks. A scan that passes isn't second-guessed.
+fn search(slot: Slot, scanned: [Char], today: Today, guesses: Guesses) -> List<List<Char>> {
+  if formats.passes(slot.format, scanned, today) { return [scanned] }
+  candidates.allowed(scanned, formats.kinds(slot.format, scanned.size), guesses)
+    .filter(chars => formats.passes(slot.format, chars, today))
+}
+
+fn judge(scanned: [Char], passing: [List<Char>], is_checked: Bool) -> Reading<List<Char>> {
+  match passing {
+    [] => :unreadable(Text.from_chars(scanned))
+    [only] if not is_checked => :unchecked(only)
+    [only] => if only == scanned { :verified(only) } else { :repaired(only) }
+    else => :ambiguous(passing)
+  }
 }

@@ -1,6 +1,7 @@
 // Reads each format of field. A function here returns none if its field fails a check.
 
 import time { Date }
+import ./candidates { Kind }
 import ./check_digit
 import ./dates { BirthDate, Today }
 import ./layout { Layout }
@@ -9,6 +10,21 @@ import ./slots { Format }
 import ./states
 
 pub type Sex = female | male | unspecified
+
+// The kind of character that each position of a field holds.
+pub fn kinds(format: Format, size: Size) -> List<Kind> {
+  List.filled_by(size, index => {
+    is_last = index == size - 1
+    match format {
+      :document_code | :state | :name | :sex => Kind.letter_or_filler
+      :number => if is_last { :digit } else { :anything }
+      :birth_date => if is_last { :digit } else { :digit_or_filler }
+      :expiry_date | :digit => :digit
+      :personal_number => if is_last { :digit_or_filler } else { :anything }
+      :free_text => :anything
+    }
+  })
+}
 
 // Whether the characters pass all the checks that their field can make by itself.
 pub fn passes(format: Format, chars: [Char], today: Today) -> Bool {

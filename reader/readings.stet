@@ -3,15 +3,29 @@
 pub type Reading<T> =
   // It passes its check digits just as it was scanned.
   | verified(T)
-  // It has no check digit, so it's only known to have the right form.
+  // The scan fails its check digits, and this is the only allowed candidate that passes them.
+  | repaired(T)
+  // It has no check digit, so it's only known to have the right form. It may have had repairs.
   | unchecked(T)
+  // The scan fails its checks, and all of these pass them, so nothing was repaired.
+  | ambiguous(List<T>)
   // Nothing passes its checks. This is the field as it was scanned, with any check digit.
   | unreadable(Text)
+
+// Returns the value that the reader settled on, if it did.
+pub fn Reading.settled(self) -> read T? {
+  match self {
+    :verified(value) | :repaired(value) | :unchecked(value) => value
+    :ambiguous(_) | :unreadable(_) => none
+  }
+}
 
 pub fn Reading.map<T, U>(self, convert: fn(T) -> U) -> Reading<U> {
   match self {
     :verified(value) => :verified(convert(value))
+    :repaired(value) => :repaired(convert(value))
     :unchecked(value) => :unchecked(convert(value))
+    :ambiguous(values) => :ambiguous(values.map(convert))
     :unreadable(scanned) => :unreadable(scanned)
   }
 }
