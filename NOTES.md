@@ -25,3 +25,5 @@
 - A field that passes its checks as scanned is never changed.
 - A state or a nationality has to be a code of ISO 3166 or Doc 9303, which reader/states.stet lists.
   Germany's is returned as `D`.
+- In a name, a digit becomes its likeliest letter (0 becomes O), and a K in the padding becomes `<`,
+  whatever the limit on guesses. Any other letter in the padding makes the name unreadable.

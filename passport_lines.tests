@@ -90,3 +90,16 @@ test "codes are repaired, and stay unchecked" {
   expect card.nationality == :ambiguous(["GBO", "GBD"])
   expect described(card.repairs) == ["document_code 1:1 1>I", "issuing_state 1:5 0>D"]
 }
+
+test "a name is repaired, and stays unchecked" {
+  card = scanned(
+    specimens.td1.replace("ERIKSSON", "ERIKSS0N").replace("MARIA<<<<<<<<<<", "MARIA<<<<<<<<<K")
+  )
+  expect card.name == scanned(specimens.td1).name
+  expect described(card.repairs) == ["name 3:7 0>O", "name 3:30 K><"]
+}
+
+test "a name that can't be mended has no repairs" {
+  card = scanned(specimens.td1.replace("ERIKSSON", "ER1K3SON"))
+  expect card.name == :unreadable("ER1K3SON<<ANNA<MARIA<<<<<<<<<<") and card.repairs == []
+}

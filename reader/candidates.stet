@@ -52,6 +52,7 @@ pub fn allowed(scanned: [Char], kinds: [Kind], guesses: Guesses) -> List<List<Ch
   found
 }
 
-fn choices_for(scanned: Char, kind: Kind) -> List<Char> {
+// What a position may hold, with the likeliest first.
+pub fn choices_for(scanned: Char, kind: Kind) -> List<Char> {
   ([scanned].list() + look_alikes(scanned)).filter(char => fits(kind, char))
 }

@@ -4,6 +4,7 @@ import ./candidates { Guesses }
 import ./dates { Today }
 import ./formats
 import ./layout { Zone }
+import ./names
 import ./readings { Reading }
 import ./slots { Field, Slot }
 
@@ -40,8 +41,13 @@ fn swap_at(zone: Zone, field: Field, at: Size, replacement: Char) -> Swap {
 // Returns the candidates that pass a field's own checks. A scan that passes isn't second-guessed.
 fn search(slot: Slot, scanned: [Char], today: Today, guesses: Guesses) -> List<List<Char>> {
   if formats.passes(slot.format, scanned, today) { return [scanned] }
-  candidates.allowed(scanned, formats.kinds(slot.format, scanned.size), guesses)
-    .filter(chars => formats.passes(slot.format, chars, today))
+  allowed: List<List<Char>> = if slot.format == :name {
+    [names.mended(scanned)]
+  } else {
+    candidates.allowed(scanned, formats.kinds(slot.format, scanned.size), guesses)
+  }
+
+  allowed.filter(chars => formats.passes(slot.format, chars, today))
 }
 
 fn judge(scanned: [Char], passing: [List<Char>], is_checked: Bool) -> Reading<List<Char>> {

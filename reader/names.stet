@@ -1,5 +1,7 @@
 // Reads the name field, which is SURNAME<<GIVEN<NAMES and then fillers to the end.
 
+import ./candidates
+
 // The words of each part are separated by spaces. Either part may be empty, but not both.
 pub data Name {
   surname: Text,
@@ -22,6 +24,16 @@ pub fn parse(chars: [Char]) -> Name? {
     given_names: words(chars[surname_end..]),
     may_be_cut_short: chars.last() != '<',
   }
+}
+
+// No check could choose among a name's candidates, so each character that can't be right becomes
+// its likeliest look-alike: a letter for a digit, and a filler for a K in the padding.
+pub fn mended(scanned: [Char]) -> List<Char> {
+  end = padding_start(scanned)
+  List.filled_by(scanned.size, at => {
+    kind: candidates.Kind = if at < end { :letter_or_filler } else { :filler }
+    candidates.choices_for(scanned[at], kind).first() else scanned[at]
+  })
 }
 
 // The first double filler ends the surname, and the next one, which may overlap it, ends the name.

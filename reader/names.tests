@@ -17,3 +17,13 @@ test parts {
   "ERIKSSON<<ANNA<<<<<<<E<<<<<<<<" => none
   "ERIKSSON<<<NNA<<<<<<<<<<<<<<<<" => none
 }
+
+fn mended_text(field: Str) -> Text { Text.from_chars(mended(field.char_list())) }
+
+test mended_text {
+  "ER1K550N<<ANNA<<<<"  => "ERIKSSON<<ANNA<<<<"
+  "KIRK<<JAMES<K<<K<KK" => "KIRK<<JAMES<K<<<<<<"
+  "KIRK<<<KKK"          => "KIRK<<<<<<"
+  "KIRK<<KKKK"          => "KIRK<<KKKK"
+  "ANN4<<<E<<"          => "ANN4<<<E<<"
+}
