@@ -9,7 +9,7 @@
 
 ## Rules that must always hold
 1. A checked field is repaired only when exactly one allowed candidate passes its checks.
-2. A field is called verified only if it passes every check digit that covers it, just as scanned.
+2. A field is called verified only if it's unchanged, and passes every check digit that covers it.
 3. Every character that's changed is listed as a repair, and is only ever swapped for a look-alike.
 4. A name is never reported as verified.
 5. A name that fills its field is marked as possibly cut short.
@@ -27,3 +27,6 @@
   Germany's is returned as `D`.
 - In a name, a digit becomes its likeliest letter (0 becomes O), and a K in the padding becomes `<`,
   whatever the limit on guesses. Any other letter in the padding makes the name unreadable.
+- The composite digit is one of the checks on the number, both dates and the optional data. If it
+  fails, or one of those is unreadable, none of them is verified or repaired.
+- A card's optional data has only the composite digit, and is guessed at when that can't otherwise pass.

@@ -103,3 +103,36 @@ test "a name that can't be mended has no repairs" {
   card = scanned(specimens.td1.replace("ERIKSSON", "ER1K3SON"))
   expect card.name == :unreadable("ER1K3SON<<ANNA<MARIA<<<<<<<<<<") and card.repairs == []
 }
+
+test "nothing is verified or repaired if the composite digit fails" {
+  passport = scanned(specimens.td3.replace("L898902C3", "L8989O2C3").replace("<10", "<17"))
+  expect passport.number == :unconfirmed(["L898902C3"])
+  expect passport.expiry_date == :unconfirmed([Date { year: 2012, month: 4, day: 15 }])
+  expect passport.nationality == :unchecked("UTO") and passport.repairs == []
+}
+
+test "the composite digit catches a wrong date that passes its own digit" {
+  expect scanned(specimens.td3.replace("7408122", "8408129")).birth_date is :unconfirmed(_)
+}
+
+test "an unreadable field leaves the others unconfirmed" {
+  passport = scanned(specimens.td3.replace("7408122", "74?8122"))
+  expect passport.birth_date == :unreadable("74?8122")
+  expect passport.number == :unconfirmed(["L898902C3"])
+}
+
+test "an ambiguous number doesn't keep the dates from being verified" {
+  expect scanned(specimens.td3.replace("L898902C3", "LB98902C3")).birth_date is :verified(_)
+}
+
+test "the composite digit can be repaired itself" {
+  passport = scanned(specimens.td3.replace("<10", "<1O"))
+  expect passport.number == :verified("L898902C3")
+  expect described(passport.repairs) == ["composite_digit 2:44 O>0"]
+}
+
+test "a card's optional data is verified or repaired by the composite digit" {
+  card = specimens.td1.replace("UTO<<<<<<<<<<<6", "UTO407<<<<<<<<1")
+  expect scanned(card).optional_data == :verified(["", "407"])
+  expect scanned(card.replace("O407", "O4O7")).optional_data == :repaired(["", "407"])
+}

@@ -1,6 +1,7 @@
 // Decides what each field of a zone says, and how sure that is.
 
 import ./candidates { Guesses }
+import ./composite { Search }
 import ./dates { Today }
 import ./formats
 import ./layout { Zone }
@@ -14,11 +15,21 @@ pub data Finding { slot: Slot, reading: Reading<List<Char>> }
 // spaces and blank lines.
 pub data Swap { field: Field, line: Size, column: Size, scanned: Char, replacement: Char }
 
+// Whether a field's candidates have passed check digits.
+type Check = no_digit | passed | composite_failed
+
 pub fn of(zone: Zone, today: Today, guesses: Guesses) -> List<Finding> {
-  slots.of(zone).map(slot => {
-    scanned = slot.scanned(zone)
-    passing = search(slot, scanned, today, guesses)
-    Finding { slot, reading: judge(scanned, passing, slot.format.has_check_digit) }
+  searches = slots.of(zone).map(slot => search_alone(zone, slot, today, guesses))
+  confirmed = confirm(zone, searches, today, guesses)
+  (confirmed else searches).map(search => {
+    slot = search.slot
+    check: Check = if composite.covers(zone.layout, slot.field) {
+      if confirmed is none { :composite_failed } else { :passed }
+    } else {
+      if slot.format.has_check_digit { :passed } else { :no_digit }
+    }
+
+    Finding { slot, reading: judge(slot.scanned(zone), search.passing, check) }
   })
 }
 
@@ -38,22 +49,41 @@ fn swap_at(zone: Zone, field: Field, at: Size, replacement: Char) -> Swap {
   Swap { field, line: at / width + 1, column: at % width + 1, scanned: zone.chars[at], replacement }
 }
 
-// Returns the candidates that pass a field's own checks. A scan that passes isn't second-guessed.
-fn search(slot: Slot, scanned: [Char], today: Today, guesses: Guesses) -> List<List<Char>> {
-  if formats.passes(slot.format, scanned, today) { return [scanned] }
+// Searches by a field's own checks. A scan that passes them isn't second-guessed.
+fn search_alone(zone: Zone, slot: Slot, today: Today, guesses: Guesses) -> Search {
+  scanned = slot.scanned(zone)
+  if formats.passes(slot.format, scanned, today) { return Search { slot, passing: [scanned] } }
+  search_look_alikes(zone, slot, today, guesses)
+}
+
+fn search_look_alikes(zone: Zone, slot: Slot, today: Today, guesses: Guesses) -> Search {
+  scanned = slot.scanned(zone)
   allowed: List<List<Char>> = if slot.format == :name {
     [names.mended(scanned)]
   } else {
     candidates.allowed(scanned, formats.kinds(slot.format, scanned.size), guesses)
   }
 
-  allowed.filter(chars => formats.passes(slot.format, chars, today))
+  Search { slot, passing: allowed.filter(chars => formats.passes(slot.format, chars, today)) }
 }
 
-fn judge(scanned: [Char], passing: [List<Char>], is_checked: Bool) -> Reading<List<Char>> {
+// Applies the composite check. It's the only check on a card's optional data, so that's guessed at
+// only if the check can't pass otherwise.
+fn confirm(zone: Zone, searches: [Search], today: Today, guesses: Guesses) -> List<Search>? {
+  if composite.narrow(zone.layout, searches) is some(confirmed) { return confirmed }
+  widened = searches.map(search => {
+    if search.slot.format != :free_text { return search }
+    search_look_alikes(zone, search.slot, today, guesses)
+  })
+
+  composite.narrow(zone.layout, widened)
+}
+
+fn judge(scanned: [Char], passing: [List<Char>], check: Check) -> Reading<List<Char>> {
   match passing {
     [] => :unreadable(Text.from_chars(scanned))
-    [only] if not is_checked => :unchecked(only)
+    _ if check == :composite_failed => :unconfirmed(passing)
+    [only] if check == :no_digit => :unchecked(only)
     [only] => if only == scanned { :verified(only) } else { :repaired(only) }
     else => :ambiguous(passing)
   }

@@ -2,12 +2,12 @@
 
 // The layouts of Doc 9303. TD1 is a card, TD2 a larger card, TD3 a passport, and MRV-A and MRV-B
 // are visas.
-pub table Layout | line_count: Size | width: Size {
-  td1            | 3                | 30
-  td2            | 2                | 36
-  td3            | 2                | 44
-  mrv_a          | 2                | 44
-  mrv_b          | 2                | 36
+pub table Layout | line_count: Size | width: Size | has_composite_digit: Bool {
+  td1            | 3                | 30          | true
+  td2            | 2                | 36          | true
+  td3            | 2                | 44          | true
+  mrv_a          | 2                | 44          | false
+  mrv_b          | 2                | 36          | false
 }
 
 // The lines have no known layout. The lengths leave out spaces and blank lines.

@@ -9,6 +9,9 @@ pub type Reading<T> =
   | unchecked(T)
   // The scan fails its checks, and all of these pass them, so nothing was repaired.
   | ambiguous(List<T>)
+  // These pass the field's own checks, but the composite check digit, which covers several fields
+  // at once, fails or can't be worked out. Nothing was repaired.
+  | unconfirmed(List<T>)
   // Nothing passes its checks. This is the field as it was scanned, with any check digit.
   | unreadable(Text)
 
@@ -16,7 +19,7 @@ pub type Reading<T> =
 pub fn Reading.settled(self) -> read T? {
   match self {
     :verified(value) | :repaired(value) | :unchecked(value) => value
-    :ambiguous(_) | :unreadable(_) => none
+    :ambiguous(_) | :unconfirmed(_) | :unreadable(_) => none
   }
 }
 
@@ -26,6 +29,7 @@ pub fn Reading.map<T, U>(self, convert: fn(T) -> U) -> Reading<U> {
     :repaired(value) => :repaired(convert(value))
     :unchecked(value) => :unchecked(convert(value))
     :ambiguous(values) => :ambiguous(values.map(convert))
+    :unconfirmed(values) => :unconfirmed(values.map(convert))
     :unreadable(scanned) => :unreadable(scanned)
   }
 }
