@@ -136,3 +136,26 @@ test "a card's optional data is verified or repaired by the composite digit" {
   expect scanned(card).optional_data == :verified(["", "407"])
   expect scanned(card.replace("O407", "O4O7")).optional_data == :repaired(["", "407"])
 }
+
+test "a card's number can run on into its optional data" {
+  card = scanned(each(specimens.td1_long_number, specimens.td2_long_number))
+  expect card.number == :verified("D23145890734")
+  expect card.optional_data is :verified([""] | ["", ""])
+}
+
+test "a long number's marker may be read as K" {
+  card = read_document(specimens.td1_long_number.replace("0<7", "0K7"), today, 0)
+  expect card.number == :repaired("D23145890734")
+  expect described(card.repairs) == ["number 1:15 K><"]
+}
+
+test "the composite digit can choose among a long number's candidates" {
+  // Several pass the number's own digit, but the marker shifts the weights of the composite one.
+  scan = specimens.td1_long_number.replace("7349", "7S45")
+  expect scanned(scan).number == :repaired("D23145890754")
+  expect scanned(scan.replace("<6", "<?")).number is :unconfirmed([_, _, _])
+}
+
+test "a number with a filler for its check digit, and nothing more, is unreadable" {
+  expect scanned(specimens.td1.replace("8907", "890<")).number == :unreadable("D23145890<")
+}

@@ -6,7 +6,7 @@ import ./check_digit
 import ./dates { BirthDate, Today }
 import ./layout { Layout }
 import ./names
-import ./slots { Format }
+import ./slots { Format, number_width }
 import ./states
 
 pub type Sex = female | male | unspecified
@@ -18,6 +18,13 @@ pub fn kinds(format: Format, size: Size) -> List<Kind> {
     match format {
       :document_code | :state | :name | :sex => Kind.letter_or_filler
       :number => if is_last { :digit } else { :anything }
+      :long_number => if index == number_width {
+        :filler
+      } else if is_last {
+        :digit
+      } else {
+        :anything
+      }
       :birth_date => if is_last { :digit } else { :digit_or_filler }
       :expiry_date | :digit => :digit
       :personal_number => if is_last { :digit_or_filler } else { :anything }
@@ -32,7 +39,7 @@ pub fn passes(format: Format, chars: [Char], today: Today) -> Bool {
     :document_code => document_code(chars) is not none
     :state => states.parse(chars) is not none
     :name => names.parse(chars) is not none
-    :number => number(chars) is not none
+    :number | :long_number => number(chars) is not none
     :birth_date => birth_date(chars, today) is not none
     :sex => sex(chars) is not none
     :expiry_date => expiry_date(chars, today) is not none
@@ -49,7 +56,14 @@ pub fn document_code(chars: [Char]) -> Text? {
 // A number starts at the left of its field, which also rules out a blank one.
 pub fn number(chars: [Char]) -> Text? {
   if chars.first() == '<' { return none }
-  free_text(try check_digit.strip(chars))
+  if chars.size <= number_width + 1 { return free_text(try check_digit.strip(chars)) }
+
+  // A long number's check digit leaves out the filler that marks it as long, and the next filler
+  // would have ended it.
+  if chars[number_width] != '<' { return none }
+  rest = chars[number_width + 1..]
+  if rest.has('<') { return none }
+  free_text(try check_digit.strip(chars[..number_width] + rest))
 }
 
 pub fn birth_date(chars: [Char], today: Today) -> BirthDate? {

@@ -1,7 +1,8 @@
 import ./specimens
 
 test "each specimen has its own layout" {
-  expect specimens.all.map(scan => Zone.of(scan).layout) == [:td1, :td2, :td3, :mrv_a, :mrv_b]
+  layouts = specimens.all.map(scan => Zone.of(scan).layout)
+  expect layouts == [:td1, :td2, :td3, :mrv_a, :mrv_b, :td1, :td2]
 }
 
 test "spaces, blank lines and carriage returns are dropped" {

@@ -1,5 +1,6 @@
 // Says where each field is in a zone, and which format it has there.
 
+import ./candidates
 import ./layout { Zone }
 
 pub type Field =
@@ -19,6 +20,7 @@ pub table Format  | has_check_digit: Bool {
   state           | false
   name            | false
   number          | true
+  long_number     | true
   birth_date      | true
   sex             | false
   expiry_date     | true
@@ -30,24 +32,29 @@ pub table Format  | has_check_digit: Bool {
 // A field's positions include its own check digit, which comes last.
 pub data Slot { field: Field, format: Format, positions: List<Size> }
 
+// The length of the number's field, without its check digit.
+pub const number_width = 9
+
 // Every position in the zone belongs to exactly one of these.
 pub fn of(zone: Zone) -> List<Slot> {
   width = zone.layout.width
   end = zone.chars.size
   optional = width + 28
-  heading = [slot(:document_code, :document_code, 0, 2), slot(:issuing_state, :state, 2, 5)].list()
-  heading + match zone.layout {
-    :td1 => card_slots()
-    :td2 => two_line_slots(width) + [
-      slot(:optional_data, :free_text, optional, end - 1),
-      slot(:composite_digit, :digit, end - 1, end),
-    ]
+  rest = match zone.layout {
+    :td1 => card_slots() + number_and_optional_data(zone, 5, span(15, 30), span(48, 59))
+    :td2 => two_line_slots(width)
+      + number_and_optional_data(zone, width, span(optional, end - 1), [])
+      + [slot(:composite_digit, :digit, end - 1, end)]
     :td3 => two_line_slots(width) + [
+      number_slot(width),
       slot(:optional_data, :personal_number, optional, end - 1),
       slot(:composite_digit, :digit, end - 1, end),
     ]
-    :mrv_a | :mrv_b => two_line_slots(width) + [slot(:optional_data, :free_text, optional, end)]
+    :mrv_a | :mrv_b =>
+      two_line_slots(width) + [number_slot(width), slot(:optional_data, :free_text, optional, end)]
   }
+
+  [slot(:document_code, :document_code, 0, 2), slot(:issuing_state, :state, 2, 5)].list() + rest
 }
 
 // What the slot holds in the scan.
@@ -55,8 +62,6 @@ pub fn Slot.scanned(self, zone: Zone) -> List<Char> { @positions.map(at => zone.
 
 fn card_slots() -> List<Slot> {
   [
-    slot(:number, :number, 5, 15),
-    Slot { field: :optional_data, format: :free_text, positions: span(15, 30) + span(48, 59) },
     slot(:birth_date, :birth_date, 30, 37),
     slot(:sex, :sex, 37, 38),
     slot(:expiry_date, :expiry_date, 38, 45),
@@ -66,17 +71,40 @@ fn card_slots() -> List<Slot> {
   ]
 }
 
-// The layouts of two lines are alike up to their optional data.
+// The fields that all the layouts of two lines have in the same form.
 fn two_line_slots(width: Size) -> List<Slot> {
   [
     slot(:name, :name, 5, width),
-    slot(:number, :number, width, width + 10),
     slot(:nationality, :state, width + 10, width + 13),
     slot(:birth_date, :birth_date, width + 13, width + 20),
     slot(:sex, :sex, width + 20, width + 21),
     slot(:expiry_date, :expiry_date, width + 21, width + 28),
   ]
 }
+
+// A card's number may be too long for its field. It then has a filler in place of its check digit,
+// and runs on at the start of the optional data, up to the next filler.
+fn number_and_optional_data(
+  zone: Zone,
+  start: Size,
+  optional: [Size],
+  more_optional: [Size],
+) -> List<Slot> {
+  var number = number_slot(start), borrowed = 0
+  if candidates.choices_for(zone.chars[start + number_width], :filler).has('<') {
+    borrowed = optional.find_where(at => zone.chars[at] == '<') else optional.size
+  }
+
+  if borrowed > 0 {
+    number.format = :long_number
+    number.positions.extend(optional[..borrowed])
+  }
+
+  positions = optional[borrowed..] + more_optional
+  [number, Slot { field: :optional_data, format: :free_text, positions }]
+}
+
+fn number_slot(start: Size) -> Slot { slot(:number, :number, start, start + number_width + 1) }
 
 fn slot(field: Field, format: Format, from: Size, to: Size) -> Slot {
   Slot { field, format, positions: span(from, to) }

@@ -10,11 +10,12 @@ fn scanned_fields(scan: Str) -> Text {
 }
 
 test scanned_fields {
-  specimens.td1   => "I< UTO D231458907 UTO 7408122 F 1204159 <<<<<<<<<<<<<<<<<<<<<<<<<< 6"
-  specimens.td2   => "I< UTO D231458907 UTO 7408122 F 1204159 <<<<<<< 6"
-  specimens.td3   => "P< UTO L898902C36 UTO 7408122 F 1204159 ZE184226B<<<<<1 0"
-  specimens.mrv_a => "V< UTO L8988901C4 XXX 4009078 F 9612109 6ZE184226B<<<<<<"
-  specimens.mrv_b => "V< UTO L8988901C4 XXX 4009078 F 9612109 <<<<<<<<"
+  specimens.td1             => "I< UTO D231458907 UTO 7408122 F 1204159 <<<<<<<<<<<<<<<<<<<<<<<<<< 6"
+  specimens.td2             => "I< UTO D231458907 UTO 7408122 F 1204159 <<<<<<< 6"
+  specimens.td3             => "P< UTO L898902C36 UTO 7408122 F 1204159 ZE184226B<<<<<1 0"
+  specimens.mrv_a           => "V< UTO L8988901C4 XXX 4009078 F 9612109 6ZE184226B<<<<<<"
+  specimens.mrv_b           => "V< UTO L8988901C4 XXX 4009078 F 9612109 <<<<<<<<"
+  specimens.td2_long_number => "I< UTO D23145890<7349 UTO 7408122 F 1204159 <<< 2"
 }
 
 test "every position belongs to exactly one field" {

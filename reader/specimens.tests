@@ -1,4 +1,4 @@
-// The specimens that Doc 9303 prints for each layout.
+// The specimens that Doc 9303 prints for each layout, and its cards with a longer number.
 
 pub const td1 = """
   I<UTOD231458907<<<<<<<<<<<<<<<
@@ -6,9 +6,20 @@ pub const td1 = """
   ERIKSSON<<ANNA<MARIA<<<<<<<<<<
   """
 
+pub const td1_long_number = """
+  I<UTOD23145890<7349<<<<<<<<<<<
+  7408122F1204159UTO<<<<<<<<<<<6
+  ERIKSSON<<ANNA<MARIA<<<<<<<<<<
+  """
+
 pub const td2 = """
   I<UTOERIKSSON<<ANNA<MARIA<<<<<<<<<<<
   D231458907UTO7408122F1204159<<<<<<<6
+  """
+
+pub const td2_long_number = """
+  I<UTOERIKSSON<<ANNA<MARIA<<<<<<<<<<<
+  D23145890<UTO7408122F12041597349<<<2
   """
 
 pub const td3 = """
@@ -26,4 +37,4 @@ pub const mrv_b = """
   L8988901C4XXX4009078F9612109<<<<<<<<
   """
 
-pub const all: [Str; 5] = [td1, td2, td3, mrv_a, mrv_b]
+pub const all: [Str; 7] = [td1, td2, td3, mrv_a, mrv_b, td1_long_number, td2_long_number]
