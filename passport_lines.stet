@@ -28,6 +28,9 @@ pub data Document {
   optional_data: Reading<List<Text>>,
   // Every character that was changed to get these values, in reading order.
   repairs: List<Swap>,
+  // Swaps in a verified or repaired field that weren't made, but that no check digit can rule out,
+  // such as G for a 6 in the number.
+  blind_spots: List<Swap>,
 }
 
 // Reads a document's recognized lines, which are separated by line breaks. Today's date decides the
@@ -56,6 +59,7 @@ export fn read_document(scan: Str, today: Today, max_guesses: Guesses) -> Docume
       chars => formats.optional_data(zone.layout, chars),
     ),
     repairs: in_reading_order(found.flat_map(finding => finding.repairs(zone))),
+    blind_spots: in_reading_order(found.flat_map(finding => finding.blind_spots(zone, today))),
   }
 }
 

@@ -21,6 +21,9 @@ test "a clean passport is read in full" {
     expiry_date: :verified(Date { year: 2012, month: 4, day: 15 }),
     optional_data: :verified(["ZE184226B"]),
     repairs: [],
+    blind_spots: [
+      Swap { field: :optional_data, line: 2, column: 36, scanned: '6', replacement: 'G' },
+    ],
   }
 }
 
@@ -158,4 +161,14 @@ test "the composite digit can choose among a long number's candidates" {
 
 test "a number with a filler for its check digit, and nothing more, is unreadable" {
   expect scanned(specimens.td1.replace("8907", "890<")).number == :unreadable("D23145890<")
+}
+
+test "a misreading that the check digits can't notice is listed as a blind spot" {
+  passport = scanned(specimens.td3.replace("226B<<", "22GBK<"))
+  expect passport.optional_data == :verified(["ZE18422GBK"])
+  expect described(passport.blind_spots) == ["optional_data 2:36 G>6", "optional_data 2:38 K><"]
+}
+
+test "a 6 in a date or a check digit isn't a blind spot, and nor is one in an unchecked field" {
+  expect scanned(each(specimens.td1, specimens.mrv_a)).blind_spots == []
 }

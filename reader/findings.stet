@@ -1,6 +1,7 @@
 // Decides what each field of a zone says, and how sure that is.
 
 import ./candidates { Guesses }
+import ./check_digit
 import ./composite { Search }
 import ./dates { Today }
 import ./formats
@@ -42,6 +43,25 @@ pub fn Finding.repairs(self, zone: Zone) -> List<Swap> {
   }
 
   repairs
+}
+
+// Lists the swaps that a checked field would pass just as well with. G and 6 count the same in
+// every check digit, and so do K and the filler.
+pub fn Finding.blind_spots(self, zone: Zone, today: Today) -> List<Swap> {
+  :verified(chars) | :repaired(chars) = @reading else return []
+  var spots = List<Swap>()
+  for index, at in @slot.positions {
+    for other in candidates.look_alikes(chars[index]) {
+      if check_digit.value_of(other) % 10 != check_digit.value_of(chars[index]) % 10 { continue }
+      var twin = copy chars
+      twin[index] = other
+      if formats.passes(@slot.format, twin, today) {
+        spots.push(swap_at(zone, @slot.field, at, other))
+      }
+    }
+  }
+
+  spots
 }
 
 fn swap_at(zone: Zone, field: Field, at: Size, replacement: Char) -> Swap {
