@@ -11,13 +11,19 @@ import ./reader/readings { Reading }
 import ./reader/slots { Field }
 import ./reader/states
 
+// A name has no check digit, so there's no way to report one as verified.
+pub type NameReading =
+  // It has the form of a name, perhaps after repairs.
+  | unchecked(Name)
+  // The field as it was scanned.
+  | unreadable(Text)
+
 pub data Document {
   layout: Layout,
   // Such as P for a passport, V for a visa, ID for a card or AC for a crew member's certificate.
   document_code: Reading<Text>,
   issuing_state: Reading<Text>,
-  // A name has no check digit, so this is only ever unchecked or unreadable.
-  name: Reading<Name>,
+  name: NameReading,
   number: Reading<Text>,
   nationality: Reading<Text>,
   birth_date: Reading<BirthDate>,
@@ -47,7 +53,7 @@ export fn read_document(scan: Str, today: Today, max_guesses: Guesses) -> Docume
     layout: zone.layout,
     document_code: reading_of(found, :document_code, formats.document_code),
     issuing_state: reading_of(found, :issuing_state, states.parse),
-    name: reading_of(found, :name, names.parse),
+    name: name_of(found, zone),
     number: reading_of(found, :number, formats.number),
     nationality: reading_of(found, :nationality, states.parse),
     birth_date: reading_of(found, :birth_date, chars => formats.birth_date(chars, today)),
@@ -67,8 +73,17 @@ fn in_reading_order(swaps: [Swap]) -> List<Swap> {
   swaps.sorted_by(each => (each.line, each.column))
 }
 
+fn name_of(found: [Finding], zone: Zone) -> NameReading {
+  reading = reading_of(found, :name, names.parse)
+  if reading.settled() is some(name) { return :unchecked(name) }
+  :unreadable(Text.from_chars(finding_of(found, :name).slot.scanned(zone)))
+}
+
 fn reading_of<T>(found: [Finding], field: Field, parse: fn([Char]) -> T?) -> Reading<T> {
-  finding =
-    found.first_where(each => each.slot.field == field) else panic("every layout has this field")
-  finding.reading.map(chars => parse(chars) else panic("a reading has passed its field's checks"))
+  reading = finding_of(found, field).reading
+  reading.map(chars => parse(chars) else panic("a reading has passed its field's checks"))
+}
+
+fn finding_of(found: [Finding], field: Field) -> read Finding {
+  found.first_where(each => each.slot.field == field) else panic("every layout has this field")
 }
