@@ -1,0 +1,142 @@
+//! Makes a crew list from scanned documents. A cell is left empty unless the reader settled on its
+//! value, and the last column says what a person should compare with the image.
+use stet_passport_lines::{
+    read_document, stet, BirthDate, Document, Field, NameReading, ReadingBirthDate, ReadingDate,
+    ReadingSex, ReadingText, Sex, Swap, TimeDate,
+};
+
+const HEADER: &str = "scan,surname,given names,nationality,born,sex,number,issuer,expires,notes\n";
+const MAX_GUESSES: i64 = 1;
+
+/// Makes a row for each scan in the input. Scans are separated by blank lines.
+pub fn to_csv(input: &str, today: &TimeDate) -> Result<String, stet::CallError> {
+    let lines: Vec<&str> = input.lines().collect();
+    let scans = lines
+        .split(|line| line.trim().is_empty())
+        .filter(|scan| !scan.is_empty());
+    let mut csv = String::from(HEADER);
+    for (index, scan) in scans.enumerate() {
+        let (cells, notes) = match read_document(&scan.join("\n"), today, MAX_GUESSES) {
+            Ok(document) => row(&document),
+            Err(stet::Error::Failed(layout)) => (Default::default(), vec![layout.to_string()]),
+            Err(stet::Error::Call(error)) => return Err(error),
+        };
+        // The notes hold no scanned text that could have a quote in it.
+        csv += &format!(
+            "{},{},\"{}\"\n",
+            index + 1,
+            cells.join(","),
+            notes.join("; ")
+        );
+    }
+    Ok(csv)
+}
+
+/// Each type of value has its own enum of readings, and they all have the same cases.
+macro_rules! cell {
+    ($notes:ident, $label:literal, $Reading:ident, $reading:expr, $show:expr) => {{
+        let list = |values: &[_]| values.iter().map($show).collect::<Vec<_>>().join(" or ");
+        let settled = match &$reading {
+            $Reading::Verified(value) | $Reading::Repaired(value) | $Reading::Unchecked(value) => {
+                Ok($show(value))
+            }
+            $Reading::Ambiguous(values) => Err(format!("could be {}", list(values))),
+            $Reading::Unconfirmed(values) => Err(format!("is unconfirmed as {}", list(values))),
+            $Reading::Unreadable(_) => Err("is unreadable".to_string()),
+        };
+        settled.unwrap_or_else(|doubt| {
+            $notes.push(format!("{} {doubt}", $label));
+            String::new()
+        })
+    }};
+}
+
+fn row(document: &Document) -> ([String; 8], Vec<String>) {
+    let mut notes = Vec::new();
+    let (surname, given_names) = match &document.name {
+        NameReading::Unchecked(name) => {
+            if name.may_be_cut_short {
+                notes.push("name may be cut short".to_string());
+            }
+            (name.surname.clone(), name.given_names.clone())
+        }
+        NameReading::Unreadable(_) => {
+            notes.push("name is unreadable".to_string());
+            Default::default()
+        }
+    };
+    let cells = [
+        surname,
+        given_names,
+        cell!(
+            notes,
+            "nationality",
+            ReadingText,
+            document.nationality,
+            String::clone
+        ),
+        cell!(
+            notes,
+            "birth date",
+            ReadingBirthDate,
+            document.birth_date,
+            birth_date
+        ),
+        cell!(notes, "sex", ReadingSex, document.sex, sex),
+        cell!(notes, "number", ReadingText, document.number, String::clone),
+        cell!(
+            notes,
+            "issuer",
+            ReadingText,
+            document.issuing_state,
+            String::clone
+        ),
+        cell!(
+            notes,
+            "expiry date",
+            ReadingDate,
+            document.expiry_date,
+            TimeDate::to_string
+        ),
+    ];
+    notes.extend(
+        document
+            .repairs
+            .iter()
+            .map(|swap| describe(swap, "repaired to")),
+    );
+    let in_number = document
+        .blind_spots
+        .iter()
+        .filter(|swap| swap.field == Field::Number);
+    notes.extend(in_number.map(|swap| describe(swap, "could be")));
+    (cells, notes)
+}
+
+fn describe(swap: &Swap, verb: &str) -> String {
+    let Swap {
+        line,
+        column,
+        scanned,
+        replacement,
+        ..
+    } = swap;
+    format!("{scanned} at {line}:{column} {verb} {replacement}")
+}
+
+fn birth_date(date: &BirthDate) -> String {
+    let part = |number: Option<i64>, width| match number {
+        Some(number) => format!("{number:0width$}"),
+        None => "X".repeat(width),
+    };
+    [part(date.year, 4), part(date.month, 2), part(date.day, 2)].join("-")
+}
+
+fn sex(sex: &Sex) -> String {
+    match sex {
+        Sex::Female => "F",
+        Sex::Male => "M",
+        Sex::Unspecified => "X",
+    }
+    .to_string()
+}

@@ -1,0 +1,70 @@
+use stet_passport_lines::{read_document, stet, ReadingText, TimeDate};
+
+const TODAY: TimeDate = TimeDate {
+    year: 2027,
+    month: 1,
+    day: 8,
+};
+const PASSPORT: &str = "P<UTOERIKSSON<<ANNA<MARIA<<<<<<<<<<<<<<<<<<<\n\
+                        L898902C36UTO7408122F1204159ZE184226B<<<<<10";
+
+fn only_row(scan: &str) -> String {
+    let csv = crew_list::to_csv(scan, &TODAY).unwrap();
+    csv.lines().skip(1).collect()
+}
+
+#[test]
+fn the_sample_crew_is_listed() {
+    let csv = crew_list::to_csv(include_str!("../crew.txt"), &TODAY).unwrap();
+    assert_eq!(csv, include_str!("../crew.csv"));
+}
+
+#[test]
+fn doubtful_values_stay_out_of_their_cells() {
+    assert_eq!(
+        only_row(
+            &PASSPORT
+                .replace("7408122", "74\",122")
+                .replace("ANNA", "ANN4")
+        ),
+        "1,,,UTO,,F,,UTO,,\"name is unreadable; birth date is unreadable; \
+         number is unconfirmed as L898902C3; expiry date is unconfirmed as 2012-04-15\""
+    );
+}
+
+#[test]
+fn unknown_parts_of_a_birth_date_and_blind_spots_are_shown() {
+    let visa = "V<UTOERIKSSON<<ANNA<MARIA<<<<<<<<<<<\n600000000 2 D<< 74<<<<1 < 1204159 <<<<<<<<";
+    assert_eq!(
+        only_row(visa),
+        "1,ERIKSSON,ANNA MARIA,D,1974-XX-XX,X,600000000,UTO,2012-04-15,\"6 at 2:1 could be G\""
+    );
+}
+
+#[test]
+fn a_repair_arrives_as_rust_values() {
+    let passport = read_document(&PASSPORT.replace("902C3", "9O2C3"), &TODAY, 1).unwrap();
+    assert_eq!(passport.number, ReadingText::Repaired("L898902C3".into()));
+    let [repair] = passport.repairs.as_slice() else {
+        panic!("expected one repair")
+    };
+    assert_eq!((repair.line, repair.column), (2, 6));
+    assert_eq!((repair.scanned, repair.replacement), ('O', '0'));
+}
+
+#[test]
+fn arguments_out_of_range_are_rejected() {
+    let no_such_day = TimeDate {
+        month: 2,
+        day: 30,
+        ..TODAY
+    };
+    let too_late = TimeDate {
+        year: 9999,
+        ..TODAY
+    };
+    for (today, guesses) in [(TODAY, 3), (TODAY, -1), (no_such_day, 1), (too_late, 1)] {
+        let result = read_document(PASSPORT, &today, guesses);
+        assert!(matches!(result, Err(stet::Error::Call(_))));
+    }
+}
