@@ -10,6 +10,11 @@ test "spaces, blank lines and carriage returns are dropped" {
   expect Zone.of(untidy) == Zone.of(specimens.td3)
 }
 
+test "a byte order mark is dropped, and doesn't stand in for a character" {
+  expect Zone.of("\u{feff}" + specimens.td3) == Zone.of(specimens.td3)
+  expect Zone.of("\u{feff}" + specimens.td3[1..]) fails UnknownLayout { line_lengths: [43, 44] }
+}
+
 test "a character counts as one, however many bytes it has" {
   expect Zone.of(specimens.td3.replace("ANNA", "ÅNNA")).layout == :td3
 }

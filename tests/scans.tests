@@ -1,0 +1,123 @@
+// Reads random documents, both clean and misread, and checks what the crew list relies on.
+
+import random { Rng }
+import ../passport_lines { Document, read_document }
+import ../reader/candidates { Guesses }
+import ../reader/dates { BirthDate }
+import ../reader/layout { UnknownLayout }
+import ../reader/names { Name }
+import ./issuer { Issued, alphabet, today }
+
+const confusions = ["0ODQ", "1I", "2Z", "5S", "6G", "8B"]
+
+fn look_alike(a: Char, b: Char) -> Bool {
+  a != b and confusions.any(group => group.char_list().has(a) and group.char_list().has(b))
+}
+
+fn misread(edit rng: Rng, char: Char) -> Char {
+  rng.choice(alphabet.char_list().filter(other => look_alike(char, other))) else char
+}
+
+fn birth_date_of(issued: Issued) -> BirthDate {
+  BirthDate { year: issued.born.year, month: issued.born.month, day: issued.born.day }
+}
+
+test "a clean document is verified, with no repairs" (seed: u64, guesses: Guesses) {
+  var rng = random.new(seed)
+  for _ in 0..10 {
+    issued = issuer.issue(edit rng)
+    document = read_document(issued.lines(issued.chars), today, guesses)
+    room = if issued.layout == :td1 { 30 } else { issued.width() - 5 }
+    expect document.layout == issued.layout and document.repairs == []
+    expect document.name == :unchecked(Name {
+      surname: issued.surname,
+      given_names: issued.given_names,
+      may_be_cut_short: issued.surname.size + 2 + issued.given_names.size == room,
+    })
+
+    expect document.issuing_state == :unchecked("NLD") and document.nationality == :unchecked("ESP")
+    expect document.sex == :unchecked(:male)
+    expect document.number == :verified(issued.number)
+    expect document.birth_date == :verified(birth_date_of(issued))
+    expect document.expiry_date == :verified(issued.expires)
+    expect document.optional_data.settled() == issued.optional_data
+  }
+}
+
+test "one look-alike in a number never gives a wrong one without warning" (seed: u64) {
+  var rng = random.new(seed)
+  for _ in 0..10 {
+    issued = issuer.issue(edit rng)
+    var chars = copy issued.chars
+    for at in issued.born_at + issued.expires_at { chars[at] = misread(edit rng, chars[at]) }
+    wrong_at = issued.number_at[rng.below(issued.number_at.size)]
+    chars[wrong_at] = misread(edit rng, chars[wrong_at])
+
+    document = read_document(issued.lines(chars), today, 1)
+    expect document.birth_date.settled() == birth_date_of(issued)
+    expect document.expiry_date.settled() == issued.expires
+    expect match document.number {
+      :verified(number) => number == issued.number or document.blind_spots.any(spot => {
+        index_of(issued, spot.line, spot.column) == wrong_at
+          and spot.replacement == issued.chars[wrong_at]
+      })
+      :repaired(number) => number == issued.number
+      :ambiguous(numbers) => numbers.has(issued.number)
+      else => false
+    }
+  }
+}
+
+test "making the listed repairs gives the same values, and leaves nothing to repair" (
+  seed: u64,
+  guesses: Guesses,
+) {
+  var rng = random.new(seed)
+  for _ in 0..10 {
+    issued = issuer.issue(edit rng)
+    var chars = copy issued.chars
+    for _ in 0..rng.below(12) {
+      at = rng.below(chars.size)
+      chars[at] = if chars[at] == '<' { 'K' } else { misread(edit rng, chars[at]) }
+    }
+
+    first = read_document(issued.lines(chars), today, guesses)
+    for repair in first.repairs {
+      at = index_of(issued, repair.line, repair.column)
+      expect chars[at] == repair.scanned
+      expect look_alike(chars[at], repair.replacement)
+        or (chars[at], repair.replacement) == ('K', '<')
+      chars[at] = repair.replacement
+    }
+
+    second = read_document(issued.lines(chars), today, guesses)
+    expect second.repairs == []
+    expect second.name == first.name and second.sex == first.sex
+    expect second.document_code == first.document_code
+    expect second.issuing_state == first.issuing_state and second.nationality == first.nationality
+    expect second.number.settled() == first.number.settled()
+    expect second.birth_date.settled() == first.birth_date.settled()
+    expect second.expiry_date.settled() == first.expiry_date.settled()
+    expect second.optional_data.settled() == first.optional_data.settled()
+  }
+}
+
+test "a scan with any characters in it is read" (seed: u64, noise: [(u8, Char)], guesses: Guesses) {
+  var rng = random.new(seed)
+  issued = issuer.issue(edit rng)
+  var chars = copy issued.chars
+  for (at, char) in noise {
+    chars[at % chars.size] = if char.is_space() { '<' } else { char }
+  }
+
+  if chars[0] == '\u{feff}' {
+    // A byte order mark is dropped, which leaves the first line short.
+    expect read_document(issued.lines(chars), today, guesses) fails UnknownLayout { .. }
+  } else {
+    expect read_document(issued.lines(chars), today, guesses) succeeds
+  }
+}
+
+fn index_of(issued: Issued, line: Int, column: Int) -> Int {
+  (line - 1) * issued.width() + column - 1
+}
