@@ -1,4 +1,4 @@
-// Issues random documents. It's written from Doc 9303, and uses none of the reader's code.
+// Issues and misreads random documents. It's written from Doc 9303, and calls none of the reader.
 
 import random { Rng }
 import time { Date }
@@ -120,6 +120,19 @@ pub fn Issued.width(self) -> Int {
 // Breaks these characters into the document's lines.
 pub fn Issued.lines(self, chars: [Char]) -> Text {
   chars.chunks(@width()).map(line => Text.from_chars(line)).join("\n")
+}
+
+pub fn Issued.index_of(self, line: Int, column: Int) -> Int { (line - 1) * @width() + column - 1 }
+
+// Each group has its digit first.
+pub const confusions = ["0ODQ", "1I", "2Z", "5S", "6G", "8B"]
+
+pub fn look_alike(a: Char, b: Char) -> Bool {
+  a != b and confusions.any(group => group.char_list().has(a) and group.char_list().has(b))
+}
+
+pub fn misread(edit rng: Rng, char: Char) -> Char {
+  rng.choice(alphabet.char_list().filter(other => look_alike(char, other))) else char
 }
 
 fn word(edit rng: Rng, letters: Str, size: Int) -> Text {

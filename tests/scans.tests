@@ -1,22 +1,12 @@
 // Reads random documents, both clean and misread, and checks what the crew list relies on.
 
-import random { Rng }
+import random
 import ../passport_lines { Document, read_document }
 import ../reader/candidates { Guesses }
 import ../reader/dates { BirthDate }
 import ../reader/layout { UnknownLayout }
 import ../reader/names { Name }
-import ./issuer { Issued, alphabet, today }
-
-const confusions = ["0ODQ", "1I", "2Z", "5S", "6G", "8B"]
-
-fn look_alike(a: Char, b: Char) -> Bool {
-  a != b and confusions.any(group => group.char_list().has(a) and group.char_list().has(b))
-}
-
-fn misread(edit rng: Rng, char: Char) -> Char {
-  rng.choice(alphabet.char_list().filter(other => look_alike(char, other))) else char
-}
+import ./issuer { Issued, look_alike, misread, today }
 
 fn birth_date_of(issued: Issued) -> BirthDate {
   BirthDate { year: issued.born.year, month: issued.born.month, day: issued.born.day }
@@ -58,7 +48,7 @@ test "one look-alike in a number never gives a wrong one without warning" (seed:
     expect document.expiry_date.settled() == issued.expires
     expect match document.number {
       :verified(number) => number == issued.number or document.blind_spots.any(spot => {
-        index_of(issued, spot.line, spot.column) == wrong_at
+        issued.index_of(spot.line, spot.column) == wrong_at
           and spot.replacement == issued.chars[wrong_at]
       })
       :repaired(number) => number == issued.number
@@ -83,7 +73,7 @@ test "making the listed repairs gives the same values, and leaves nothing to rep
 
     first = read_document(issued.lines(chars), today, guesses)
     for repair in first.repairs {
-      at = index_of(issued, repair.line, repair.column)
+      at = issued.index_of(repair.line, repair.column)
       expect chars[at] == repair.scanned
       expect look_alike(chars[at], repair.replacement)
         or (chars[at], repair.replacement) == ('K', '<')
@@ -116,8 +106,4 @@ test "a scan with any characters in it is read" (seed: u64, noise: [(u8, Char)],
   } else {
     expect read_document(issued.lines(chars), today, guesses) succeeds
   }
-}
-
-fn index_of(issued: Issued, line: Int, column: Int) -> Int {
-  (line - 1) * issued.width() + column - 1
 }
