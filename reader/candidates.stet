@@ -38,21 +38,72 @@ pub table look_alikes(scanned: Char) -> List<Char> {
 // that each fits its kind. A swap uses up a guess unless it's the only way to fill its position.
 pub fn allowed(scanned: [Char], kinds: [Kind], guesses: Guesses) -> List<List<Char>> {
   require kinds.size == scanned.size
+  decreases scanned.size
+
+  claim every chars in result { is_allowed(chars, scanned, kinds, guesses) }
+  claim every chars: List<Char> {
+    if is_allowed(chars, scanned, kinds, guesses) { result.has(chars) }
+  }
 
   if scanned.is_empty() { return [[]] }
   last = scanned.size - 1
   choices = choices_for(scanned[last], kinds[last])
   var found = List<List<Char>>()
-  for choice in choices {
+  for index, choice in choices {
+    invariant every chars in found { is_allowed(chars, scanned, kinds, guesses) }
+    invariant every chars: List<Char> {
+      if is_allowed(chars, scanned, kinds, guesses) and choices[..index].has(chars[last]) {
+        found.has(chars)
+      }
+    }
+
     left = if choice == scanned[last] or choices.size == 1 { guesses } else { guesses - 1 }
     if left < 0 { continue }
-    for start in take allowed(scanned[..last], kinds[..last], left) { found.push(start + [choice]) }
+    found.append(each_with(allowed(scanned[..last], kinds[..last], left), choice))
   }
 
   found
 }
 
+fn each_with(starts: [List<Char>], ending: Char) -> List<List<Char>> {
+  claim every chars in result {
+    chars.last() == ending and starts.has(chars[..chars.size - 1])
+  }
+
+  claim every chars: List<Char> {
+    if chars.last() == ending and starts.has(chars[..chars.size - 1]) { result.has(chars) }
+  }
+
+  starts.map(start => start + [ending])
+}
+
 // What a position may hold, with the likeliest first.
 pub fn choices_for(scanned: Char, kind: Kind) -> List<Char> {
+  claim every char: Char { result.has(char) == may_hold(char, scanned, kind) }
+  claim every char in result {
+    is_guess(char, scanned, kind) == (char != scanned and result.size > 1)
+  }
+
   ([scanned].list() + look_alikes(scanned)).filter(char => fits(kind, char))
+}
+
+// Whether a field that was scanned like this may be read as chars.
+pub spec fn is_allowed(chars: [Char], scanned: [Char], kinds: [Kind], guesses: Int) -> Bool {
+  if guesses < 0 or chars.size != scanned.size or kinds.size != scanned.size { return false }
+  if chars.is_empty() { return true }
+  last = chars.size - 1
+  cost = if is_guess(chars[last], scanned[last], kinds[last]) { 1 } else { 0 }
+  may_hold(chars[last], scanned[last], kinds[last])
+    and is_allowed(chars[..last], scanned[..last], kinds[..last], guesses - cost)
+}
+
+spec fn may_hold(char: Char, scanned: Char, kind: Kind) -> Bool {
+  fits(kind, char) and (char == scanned or look_alikes(scanned).has(char))
+}
+
+// A swap is a guess if something else could have filled the position.
+spec fn is_guess(char: Char, scanned: Char, kind: Kind) -> Bool {
+  char != scanned
+    and (fits(kind, scanned)
+      or look_alikes(scanned).any(other => other != char and fits(kind, other)))
 }

@@ -12,6 +12,12 @@ type Pair = Int where 0 <= it <= 99
 
 // Takes the latest century in which the holder has already been born.
 pub fn birth_date(chars: [Char], today: Today) -> BirthDate? {
+  // Nobody is born after today, or more than 100 years ago.
+  claim if result is some(born) and born.year is some(year) {
+    (year, born.month else 1, born.day else 1) <= (today.year, today.month, today.day)
+      and year >= today.year - 100
+  }
+
   [y1, y2, m1, m2, d1, d2] = chars else return none
   month: time.Month? = if is_unknown(m1, m2) { none } else { try time.Month.of(try pair(m1, m2)) }
   day: time.Day? = if is_unknown(d1, d2) { none } else { try time.Day.of(try pair(d1, d2)) }

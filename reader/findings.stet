@@ -100,6 +100,12 @@ fn confirm(zone: Zone, searches: [Search], today: Today, guesses: Guesses) -> Li
 }
 
 fn judge(scanned: [Char], passing: [List<Char>], check: Check) -> Reading<List<Char>> {
+  claim (result is :repaired(_))
+    == (check == :passed and passing.size == 1 and passing[0] != scanned)
+  claim (result is :verified(_))
+    == (check == :passed and passing.size == 1 and passing[0] == scanned)
+  claim if result.settled() is some(chars) { passing == [chars] }
+
   match passing {
     [] => :unreadable(Text.from_chars(scanned))
     _ if check == :composite_failed => :unconfirmed(passing)

@@ -11,6 +11,10 @@ pub data Name {
 }
 
 pub fn parse(chars: [Char]) -> Name? {
+  claim if result is some(name) {
+    name.may_be_cut_short == (chars[chars.size - 1] is 'A'..='Z')
+  }
+
   if not chars.all(char => char is 'A'..='Z' | '<') { return none }
 
   // A letter in the padding is either noise or a part of the name, and only the image can tell.
