@@ -1,5 +1,7 @@
 // Reads the machine-readable lines of a travel document, as ICAO Doc 9303 lays them out.
 
+must only panic explicitly
+
 import time { Date }
 import ./reader/candidates { Guesses }
 import ./reader/dates { BirthDate, Today }
@@ -53,7 +55,7 @@ export fn read_document(scan: Str, today: Today, max_guesses: Guesses) -> Docume
     layout: zone.layout,
     document_code: reading_of(found, :document_code, formats.document_code),
     issuing_state: reading_of(found, :issuing_state, states.parse),
-    name: name_of(found, zone),
+    name: name_of(found),
     number: reading_of(found, :number, formats.number),
     nationality: reading_of(found, :nationality, states.parse),
     birth_date: reading_of(found, :birth_date, chars => formats.birth_date(chars, today)),
@@ -64,8 +66,10 @@ export fn read_document(scan: Str, today: Today, max_guesses: Guesses) -> Docume
       :optional_data,
       chars => formats.optional_data(zone.layout, chars),
     ),
-    repairs: in_reading_order(found.flat_map(finding => finding.repairs(zone))),
-    blind_spots: in_reading_order(found.flat_map(finding => finding.blind_spots(zone, today))),
+    repairs: in_reading_order(found.flat_map(finding => finding.repairs(zone.layout))),
+    blind_spots: in_reading_order(
+      found.flat_map(finding => finding.blind_spots(zone.layout, today))
+    ),
   }
 }
 
@@ -73,10 +77,10 @@ fn in_reading_order(swaps: [Swap]) -> List<Swap> {
   swaps.sorted_by(each => (each.line, each.column))
 }
 
-fn name_of(found: [Finding], zone: Zone) -> NameReading {
+fn name_of(found: [Finding]) -> NameReading {
   reading = reading_of(found, :name, names.parse)
   if reading.settled() is some(name) { return :unchecked(name) }
-  :unreadable(Text.from_chars(finding_of(found, :name).slot.scanned(zone)))
+  :unreadable(Text.from_chars(finding_of(found, :name).slot.scanned))
 }
 
 fn reading_of<T>(found: [Finding], field: Field, parse: fn([Char]) -> T?) -> Reading<T> {

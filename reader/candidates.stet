@@ -40,6 +40,7 @@ pub fn allowed(scanned: [Char], kinds: [Kind], guesses: Guesses) -> List<List<Ch
   require kinds.size == scanned.size
   decreases scanned.size
 
+  claim every chars in result { chars.size == scanned.size }
   claim every chars in result { is_allowed(chars, scanned, kinds, guesses) }
   claim every chars: List<Char> {
     if is_allowed(chars, scanned, kinds, guesses) { result.has(chars) }

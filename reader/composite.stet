@@ -9,6 +9,7 @@ import ./slots { Field, Slot }
 
 // A field, and the candidates that have passed its checks so far.
 pub data Search { slot: Slot, passing: List<List<Char>> }
+  where passing.all(chars => chars.size == slot.scanned.size)
 
 pub fn covers(layout: Layout, field: Field) -> Bool {
   layout.has_composite_digit
@@ -45,6 +46,8 @@ fn totals(searches: [Search], positions: [Size]) -> Set<Digit> {
 // What a candidate adds to the sum, given all the covered positions in order. The composite digit
 // itself is subtracted, so the check passes when the shares add up to 0.
 fn share(slot: Slot, chars: [Char], positions: [Size]) -> Digit {
+  require chars.size == slot.positions.size
+
   var sum = 0
   for index, at in slot.positions {
     rank = positions.partition_point(other => other < at)

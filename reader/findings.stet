@@ -5,12 +5,13 @@ import ./check_digit
 import ./composite { Search }
 import ./dates { Today }
 import ./formats
-import ./layout { Zone }
+import ./layout { Layout, Zone }
 import ./names
 import ./readings { Reading }
 import ./slots { Field, Slot }
 
 pub data Finding { slot: Slot, reading: Reading<List<Char>> }
+  where if reading.settled() is some(chars) { chars.size == slot.scanned.size } else { true }
 
 // One character, and what it's read as instead. Lines and columns count from 1, and leave out
 // spaces and blank lines.
@@ -20,8 +21,8 @@ pub data Swap { field: Field, line: Size, column: Size, scanned: Char, replaceme
 type Check = no_digit | passed | composite_failed
 
 pub fn of(zone: Zone, today: Today, guesses: Guesses) -> List<Finding> {
-  searches = slots.of(zone).map(slot => search_alone(zone, slot, today, guesses))
-  confirmed = confirm(zone, searches, today, guesses)
+  searches = slots.of(zone).map(slot => search_alone(slot, today, guesses))
+  confirmed = confirm(zone.layout, searches, today, guesses)
   (confirmed else searches).map(search => {
     slot = search.slot
     check: Check = if composite.covers(zone.layout, slot.field) {
@@ -30,16 +31,16 @@ pub fn of(zone: Zone, today: Today, guesses: Guesses) -> List<Finding> {
       if slot.format.has_check_digit { :passed } else { :no_digit }
     }
 
-    Finding { slot, reading: judge(slot.scanned(zone), search.passing, check) }
+    Finding { slot, reading: judge(slot.scanned, search.passing, check) }
   })
 }
 
 // Lists the characters in which the reading differs from the scan.
-pub fn Finding.repairs(self, zone: Zone) -> List<Swap> {
+pub fn Finding.repairs(self, layout: Layout) -> List<Swap> {
   chars = @reading.settled() else return []
   var repairs = List<Swap>()
-  for index, at in @slot.positions {
-    if chars[index] != zone.chars[at] { repairs.push(swap_at(zone, @slot.field, at, chars[index])) }
+  for index, char in chars {
+    if char != @slot.scanned[index] { repairs.push(swap_at(layout, @slot, index, char)) }
   }
 
   repairs
@@ -47,16 +48,16 @@ pub fn Finding.repairs(self, zone: Zone) -> List<Swap> {
 
 // Lists the swaps that a checked field would pass just as well with. G and 6 count the same in
 // every check digit, and so do K and the filler.
-pub fn Finding.blind_spots(self, zone: Zone, today: Today) -> List<Swap> {
+pub fn Finding.blind_spots(self, layout: Layout, today: Today) -> List<Swap> {
   :verified(chars) | :repaired(chars) = @reading else return []
   var spots = List<Swap>()
-  for index, at in @slot.positions {
-    for other in candidates.look_alikes(chars[index]) {
-      if check_digit.value_of(other) % 10 != check_digit.value_of(chars[index]) % 10 { continue }
+  for index, char in chars {
+    for other in candidates.look_alikes(char) {
+      if check_digit.value_of(other) % 10 != check_digit.value_of(char) % 10 { continue }
       var twin = copy chars
       twin[index] = other
       if formats.passes(@slot.format, twin, today) {
-        spots.push(swap_at(zone, @slot.field, at, other))
+        spots.push(swap_at(layout, @slot, index, other))
       }
     }
   }
@@ -64,20 +65,28 @@ pub fn Finding.blind_spots(self, zone: Zone, today: Today) -> List<Swap> {
   spots
 }
 
-fn swap_at(zone: Zone, field: Field, at: Size, replacement: Char) -> Swap {
-  width = zone.layout.width
-  Swap { field, line: at / width + 1, column: at % width + 1, scanned: zone.chars[at], replacement }
+fn swap_at(layout: Layout, slot: Slot, index: Size, replacement: Char) -> Swap {
+  require index < slot.positions.size
+
+  at = slot.positions[index]
+  Swap {
+    field: slot.field,
+    line: at / layout.width + 1,
+    column: at % layout.width + 1,
+    scanned: slot.scanned[index],
+    replacement,
+  }
 }
 
 // Searches by a field's own checks. A scan that passes them isn't second-guessed.
-fn search_alone(zone: Zone, slot: Slot, today: Today, guesses: Guesses) -> Search {
-  scanned = slot.scanned(zone)
+fn search_alone(slot: Slot, today: Today, guesses: Guesses) -> Search {
+  scanned = slot.scanned
   if formats.passes(slot.format, scanned, today) { return Search { slot, passing: [scanned] } }
-  search_look_alikes(zone, slot, today, guesses)
+  search_look_alikes(slot, today, guesses)
 }
 
-fn search_look_alikes(zone: Zone, slot: Slot, today: Today, guesses: Guesses) -> Search {
-  scanned = slot.scanned(zone)
+fn search_look_alikes(slot: Slot, today: Today, guesses: Guesses) -> Search {
+  scanned = slot.scanned
   allowed: List<List<Char>> = if slot.format == :name {
     [names.mended(scanned)]
   } else {
@@ -89,14 +98,14 @@ fn search_look_alikes(zone: Zone, slot: Slot, today: Today, guesses: Guesses) ->
 
 // Applies the composite check. It's the only check on a card's optional data, so that's guessed at
 // only if the check can't pass otherwise.
-fn confirm(zone: Zone, searches: [Search], today: Today, guesses: Guesses) -> List<Search>? {
-  if composite.narrow(zone.layout, searches) is some(confirmed) { return confirmed }
+fn confirm(layout: Layout, searches: [Search], today: Today, guesses: Guesses) -> List<Search>? {
+  if composite.narrow(layout, searches) is some(confirmed) { return confirmed }
   widened = searches.map(search => {
     if search.slot.format != :free_text { return search }
-    search_look_alikes(zone, search.slot, today, guesses)
+    search_look_alikes(search.slot, today, guesses)
   })
 
-  composite.narrow(zone.layout, widened)
+  composite.narrow(layout, widened)
 }
 
 fn judge(scanned: [Char], passing: [List<Char>], check: Check) -> Reading<List<Char>> {

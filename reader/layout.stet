@@ -29,6 +29,8 @@ pub data Zone { layout: Layout, chars: List<Char> }
 pub fn Zone.of(scan: Str) -> Zone fails UnknownLayout {
   var chars = List<Char>(), line_lengths = List<Size>()
   for line in scan.lines() {
+    invariant chars.size == line_lengths.sum()
+
     kept = line.char_list().filter(char => not char.is_space())
     if kept.is_empty() { continue }
     line_lengths.push(kept.size)

@@ -30,7 +30,8 @@ pub table Format  | has_check_digit: Bool {
 }
 
 // A field's positions include its own check digit, which comes last.
-pub data Slot { field: Field, format: Format, positions: List<Size> }
+pub data Slot { field: Field, format: Format, positions: List<Size>, scanned: List<Char> }
+  where scanned.size == positions.size
 
 // The length of the number's field, without its check digit.
 pub const number_width = 9
@@ -41,44 +42,49 @@ pub fn of(zone: Zone) -> List<Slot> {
   end = zone.chars.size
   optional = width + 28
   rest = match zone.layout {
-    :td1 => card_slots() + number_and_optional_data(zone, 5, span(15, 30), span(48, 59))
-    :td2 => two_line_slots(width)
+    :td1 => card_slots(zone) + number_and_optional_data(zone, 5, span(15, 30), span(48, 59))
+    :td2 => two_line_slots(zone)
       + number_and_optional_data(zone, width, span(optional, end - 1), [])
-      + [slot(:composite_digit, :digit, end - 1, end)]
-    :td3 => two_line_slots(width) + [
-      number_slot(width),
-      slot(:optional_data, :personal_number, optional, end - 1),
-      slot(:composite_digit, :digit, end - 1, end),
+      + [slot(zone, :composite_digit, :digit, [end - 1])]
+    :td3 => two_line_slots(zone) + [
+      slot(zone, :number, :number, span(width, width + 10)),
+      slot(zone, :optional_data, :personal_number, span(optional, end - 1)),
+      slot(zone, :composite_digit, :digit, [end - 1]),
     ]
-    :mrv_a | :mrv_b =>
-      two_line_slots(width) + [number_slot(width), slot(:optional_data, :free_text, optional, end)]
+    :mrv_a | :mrv_b => two_line_slots(zone) + [
+      slot(zone, :number, :number, span(width, width + 10)),
+      slot(zone, :optional_data, :free_text, span(optional, end)),
+    ]
   }
 
-  [slot(:document_code, :document_code, 0, 2), slot(:issuing_state, :state, 2, 5)].list() + rest
+  rest + [
+    slot(zone, :document_code, :document_code, span(0, 2)),
+    slot(zone, :issuing_state, :state, span(2, 5)),
+  ]
 }
 
-// What the slot holds in the scan.
-pub fn Slot.scanned(self, zone: Zone) -> List<Char> { @positions.map(at => zone.chars[at]) }
+fn card_slots(zone: Zone) -> List<Slot> {
+  require zone.layout == :td1
 
-fn card_slots() -> List<Slot> {
   [
-    slot(:birth_date, :birth_date, 30, 37),
-    slot(:sex, :sex, 37, 38),
-    slot(:expiry_date, :expiry_date, 38, 45),
-    slot(:nationality, :state, 45, 48),
-    slot(:composite_digit, :digit, 59, 60),
-    slot(:name, :name, 60, 90),
+    slot(zone, :birth_date, :birth_date, span(30, 37)),
+    slot(zone, :sex, :sex, span(37, 38)),
+    slot(zone, :expiry_date, :expiry_date, span(38, 45)),
+    slot(zone, :nationality, :state, span(45, 48)),
+    slot(zone, :composite_digit, :digit, span(59, 60)),
+    slot(zone, :name, :name, span(60, 90)),
   ]
 }
 
 // The fields that all the layouts of two lines have in the same form.
-fn two_line_slots(width: Size) -> List<Slot> {
+fn two_line_slots(zone: Zone) -> List<Slot> {
+  width = zone.layout.width
   [
-    slot(:name, :name, 5, width),
-    slot(:nationality, :state, width + 10, width + 13),
-    slot(:birth_date, :birth_date, width + 13, width + 20),
-    slot(:sex, :sex, width + 20, width + 21),
-    slot(:expiry_date, :expiry_date, width + 21, width + 28),
+    slot(zone, :name, :name, span(5, width)),
+    slot(zone, :nationality, :state, span(width + 10, width + 13)),
+    slot(zone, :birth_date, :birth_date, span(width + 13, width + 20)),
+    slot(zone, :sex, :sex, span(width + 20, width + 21)),
+    slot(zone, :expiry_date, :expiry_date, span(width + 21, width + 28)),
   ]
 }
 
@@ -90,24 +96,33 @@ fn number_and_optional_data(
   optional: [Size],
   more_optional: [Size],
 ) -> List<Slot> {
-  var number = number_slot(start), borrowed = 0
-  if candidates.choices_for(zone.chars[start + number_width], :filler).has('<') {
-    borrowed = optional.find_where(at => zone.chars[at] == '<') else optional.size
+  require start + number_width < zone.chars.size
+  require is_inside(zone, optional) and is_inside(zone, more_optional)
+
+  is_marked = candidates.choices_for(zone.chars[start + number_width], :filler).has('<')
+  run_on = if is_marked {
+    optional.find_where(at => zone.chars[at] == '<') else optional.size
+  } else {
+    0
   }
 
-  if borrowed > 0 {
-    number.format = :long_number
-    number.positions.extend(optional[..borrowed])
-  }
-
-  positions = optional[borrowed..] + more_optional
-  [number, Slot { field: :optional_data, format: :free_text, positions }]
+  format: Format = if run_on > 0 { :long_number } else { :number }
+  [
+    slot(zone, :number, format, span(start, start + 10) + optional[..run_on]),
+    slot(zone, :optional_data, :free_text, optional[run_on..] + more_optional),
+  ]
 }
 
-fn number_slot(start: Size) -> Slot { slot(:number, :number, start, start + number_width + 1) }
+fn slot(zone: Zone, field: Field, format: Format, positions: [Size]) -> Slot {
+  require is_inside(zone, positions)
 
-fn slot(field: Field, format: Format, from: Size, to: Size) -> Slot {
-  Slot { field, format, positions: span(from, to) }
+  Slot { field, format, positions, scanned: positions.map(at => zone.chars[at]) }
 }
 
-fn span(from: Size, to: Size) -> List<Size> { List.filled_by(to - from, index => from + index) }
+fn is_inside(zone: Zone, positions: [Size]) -> Bool { positions.all(at => at < zone.chars.size) }
+
+fn span(from: Size, to: Size) -> List<Size> {
+  require from <= to
+
+  List.filled_by(to - from, index => from + index)
+}

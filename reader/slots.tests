@@ -5,7 +5,7 @@ fn scanned_fields(scan: Str) -> Text {
   of(zone)
     .sorted_by(slot => Int(slot.field))
     .filter(slot => slot.field != :name)
-    .map(slot => Text.from_chars(slot.scanned(zone)))
+    .map(slot => Text.from_chars(slot.scanned))
     .join(" ")
 }
 
