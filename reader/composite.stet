@@ -19,6 +19,13 @@ pub fn covers(layout: Layout, field: Field) -> Bool {
 // Keeps each candidate that passes the composite check together with some candidate of every other
 // field. Returns none if no combination passes. Fields that aren't covered are left alone.
 pub fn narrow(layout: Layout, searches: [Search]) -> List<Search>? {
+  claim if result is some(kept) {
+    kept.size == searches.size and every index, search in kept {
+      search.slot == searches[index].slot
+        and every chars in search.passing { searches[index].passing.has(chars) }
+    }
+  }
+
   covered = searches.filter(search => covers(layout, search.slot.field))
   positions = covered.flat_map(search => search.slot.positions).sorted()
   if not totals(covered, positions).has(0) { return none }

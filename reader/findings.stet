@@ -21,6 +21,23 @@ pub data Swap { field: Field, line: Size, column: Size, scanned: Char, replaceme
 type Check = no_digit | passed | composite_failed
 
 pub fn of(zone: Zone, today: Today, guesses: Guesses) -> List<Finding> {
+  claim every finding in result {
+    if finding.reading.settled() is some(chars) {
+      is_candidate(chars, finding.slot, today, guesses)
+    }
+  }
+
+  claim every finding in result {
+    if finding.reading is :verified(chars) { chars == finding.slot.scanned }
+  }
+
+  // A name, a code or a sex is never verified.
+  claim every finding in result {
+    if finding.reading is :verified(_) | :repaired(_) {
+      finding.slot.format.has_check_digit or composite.covers(zone.layout, finding.slot.field)
+    }
+  }
+
   searches = slots.of(zone).map(slot => search_alone(slot, today, guesses))
   confirmed = confirm(zone.layout, searches, today, guesses)
   (confirmed else searches).map(search => {
@@ -37,6 +54,17 @@ pub fn of(zone: Zone, today: Today, guesses: Guesses) -> List<Finding> {
 
 // Lists the characters in which the reading differs from the scan.
 pub fn Finding.repairs(self, layout: Layout) -> List<Swap> {
+  claim if @reading.settled() is some(chars) {
+    result.size == range_list(0, chars.size).count(index => chars[index] != @slot.scanned[index])
+      and every index in 0..chars.size {
+        if chars[index] != @slot.scanned[index] {
+          result.has(swap_at(layout, @slot, index, chars[index]))
+        }
+      }
+  } else {
+    result.is_empty()
+  }
+
   chars = @reading.settled() else return []
   var repairs = List<Swap>()
   for index, char in chars {
@@ -80,12 +108,25 @@ fn swap_at(layout: Layout, slot: Slot, index: Size, replacement: Char) -> Swap {
 
 // Searches by a field's own checks. A scan that passes them isn't second-guessed.
 fn search_alone(slot: Slot, today: Today, guesses: Guesses) -> Search {
+  claim is_sound(result, today, guesses)
+
   scanned = slot.scanned
   if formats.passes(slot.format, scanned, today) { return Search { slot, passing: [scanned] } }
   search_look_alikes(slot, today, guesses)
 }
 
 fn search_look_alikes(slot: Slot, today: Today, guesses: Guesses) -> Search {
+  claim result.slot == slot and is_sound(result, today, guesses)
+
+  // No candidate is missed, so one that seems to be alone really is.
+  claim every chars: List<Char> {
+    if slot.format != :name
+        and is_allowed(chars, slot, guesses)
+        and formats.passes(slot.format, chars, today) {
+      result.passing.has(chars)
+    }
+  }
+
   scanned = slot.scanned
   allowed: List<List<Char>> = if slot.format == :name {
     [names.mended(scanned)]
@@ -99,6 +140,11 @@ fn search_look_alikes(slot: Slot, today: Today, guesses: Guesses) -> Search {
 // Applies the composite check. It's the only check on a card's optional data, so that's guessed at
 // only if the check can't pass otherwise.
 fn confirm(layout: Layout, searches: [Search], today: Today, guesses: Guesses) -> List<Search>? {
+  proved require every search in searches { is_sound(search, today, guesses) }
+  claim if result is some(kept) {
+    every search in kept { is_sound(search, today, guesses) }
+  }
+
   if composite.narrow(layout, searches) is some(confirmed) { return confirmed }
   widened = searches.map(search => {
     if search.slot.format != :free_text { return search }
@@ -122,4 +168,18 @@ fn judge(scanned: [Char], passing: [List<Char>], check: Check) -> Reading<List<C
     [only] => if only == scanned { :verified(only) } else { :repaired(only) }
     else => :ambiguous(passing)
   }
+}
+
+spec fn is_sound(search: Search, today: Today, guesses: Guesses) -> Bool {
+  every chars in search.passing { is_candidate(chars, search.slot, today, guesses) }
+}
+
+// The characters pass the field's own checks, and are either the scan or allowed in its place.
+spec fn is_candidate(chars: [Char], slot: Slot, today: Today, guesses: Guesses) -> Bool {
+  formats.passes(slot.format, chars, today)
+    and (chars == slot.scanned or slot.format == :name or is_allowed(chars, slot, guesses))
+}
+
+spec fn is_allowed(chars: [Char], slot: Slot, guesses: Guesses) -> Bool {
+  candidates.is_allowed(chars, slot.scanned, formats.kinds(slot.format, slot.scanned.size), guesses)
 }

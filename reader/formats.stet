@@ -35,6 +35,15 @@ pub fn kinds(format: Format, size: Size) -> List<Kind> {
 
 // Whether the characters pass all the checks that their field can make by itself.
 pub fn passes(format: Format, chars: [Char], today: Today) -> Bool {
+  claim if result and format is :birth_date | :expiry_date { check_digit.ends_in_its_digit(chars) }
+  claim if result and format is :number | :long_number {
+    check_digit.ends_in_its_digit(if chars.size <= 10 { chars } else { chars[..9] + chars[10..] })
+  }
+
+  claim if result and format == :personal_number {
+    check_digit.ends_in_its_digit(chars) or every char in chars { char == '<' }
+  }
+
   match format {
     :document_code => document_code(chars) is not none
     :state => states.parse(chars) is not none
