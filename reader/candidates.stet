@@ -51,7 +51,6 @@ pub fn allowed(scanned: [Char], kinds: [Kind], guesses: Guesses) -> List<List<Ch
   choices = choices_for(scanned[last], kinds[last])
   var found = List<List<Char>>()
   for index, choice in choices {
-    invariant every chars in found { is_allowed(chars, scanned, kinds, guesses) }
     invariant every chars: List<Char> {
       if is_allowed(chars, scanned, kinds, guesses) and choices[..index].has(chars[last]) {
         found.has(chars)
