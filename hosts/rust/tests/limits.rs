@@ -1,0 +1,42 @@
+use stet_passport_lines::{read_document, stet, ReadingListText, ReadingText, TimeDate};
+
+const TODAY: TimeDate = TimeDate {
+    year: 2027,
+    month: 1,
+    day: 8,
+};
+
+/// Each zero has three look-alikes, and both the number's digit and the composite one fail.
+const MOST_DOUBTFUL: &str = "I<UTO0000000001000000000000000\n\
+                             7408122F1204159UTO000000000001\n\
+                             ERIKSSON<<ANNA<MARIA<<<<<<<<<<";
+
+#[test]
+fn the_widest_search_fits_in_a_few_megabytes() {
+    let limits = stet::Limits::new().memory(8 << 20);
+    let card = limits
+        .run(|| read_document(MOST_DOUBTFUL, &TODAY, 2))
+        .unwrap();
+    assert!(matches!(card.number, ReadingText::Ambiguous(_)));
+    assert!(matches!(card.optional_data, ReadingListText::Ambiguous(_)));
+    assert_eq!(card.repairs, []);
+}
+
+#[test]
+fn ten_megabytes_of_text_are_refused() {
+    let text = format!("{}\n", "<".repeat(99)).repeat(100_000);
+    let Err(stet::Error::Failed(layout)) = read_document(&text, &TODAY, 2) else {
+        panic!("expected an unknown layout");
+    };
+    assert_eq!(layout.line_lengths, vec![99; 100_000]);
+}
+
+#[test]
+fn threads_can_read_at_the_same_time() {
+    let expected = read_document(MOST_DOUBTFUL, &TODAY, 2).unwrap();
+    std::thread::scope(|scope| {
+        for _ in 0..8 {
+            scope.spawn(|| assert_eq!(read_document(MOST_DOUBTFUL, &TODAY, 2).unwrap(), expected));
+        }
+    });
+}
