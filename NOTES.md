@@ -4,8 +4,11 @@
 - **How many substitutions are allowed?** SPEC.md only says that they're bounded. A swap that a
   position's type forces is free, and the caller allows 0, 1 or 2 guesses in each field on top.
 - **Is a repaired field safe to use without a look?** A check digit has ten values, so an error that
-  isn't a look-alike can be "repaired" into another wrong value. A repaired field is therefore never
-  called verified, and the service decides whether a person looks.
+  isn't a look-alike can be "repaired" into another wrong value. In random numbers of two letters and
+  seven digits, with one guess, that happened to 30% of those in which one digit was read as another.
+  Of those with one look-alike, 38% were rightly repaired, 46% were ambiguous, 16% were the blind spot
+  of G and 6, and none was wrongly repaired. So a repaired field is never called verified, and the
+  service decides whether a person looks. With no guesses allowed, such numbers are unreadable.
 
 ## Rules that must always hold
 1. A checked field is repaired only when exactly one allowed candidate passes its checks.
@@ -30,3 +33,8 @@
 - The composite digit is one of the checks on the number, both dates and the optional data. If it
   fails, or one of those is unreadable, none of them is verified or repaired.
 - A card's optional data has only the composite digit, and is guessed at when that can't otherwise pass.
+- Spaces, blank lines and a byte order mark are dropped, and aren't listed as repairs. A line of the
+  wrong length is refused, even if only its padding seems to be off.
+- A card's number that runs on into the optional data is returned whole. A filler inside a number is
+  kept as `<`.
+- Today's year has to be from 100 to 9899.
