@@ -1,75 +1,163 @@
-// Compares the checked fields with a slow model, which tries every combination of candidates.
+// Compares the reader with a slow model, which tries every combination of candidates. All that it
+// takes from the reader is the list of states.
 
 import random { Rng }
 import time { Date }
-import ../passport_lines { read_document }
+import ../passport_lines { Document, read_document }
 import ../reader/candidates { Guesses }
+import ../reader/findings { Swap }
 import ../reader/readings { Reading }
-import ./issuer { Issued, alphabet, check_digit, confusions, text_at, today }
+import ../reader/slots { Field }
+import ../reader/states
+import ./issuer { Issued, alphabet, check_digit, letter_for, text_at, today, yymmdd }
 
-// Every text that's within so many guesses of the scan. Only the free indexes can hold letters.
-fn variants(scanned: Str, is_free: fn(Int) -> Bool, guesses: Int) -> List<Text> {
-  forced = Text.from_chars(List.filled_by(scanned.size, at => {
-    group = confusions.first_where(each => each.contains(scanned[at..at + 1]))
-    Char(if not is_free(at) and group is some(digit_first) { digit_first[0] } else { scanned[at] })
-  }))
+const digits = "0123456789"
+const letters = "ABCDEFGHIJKLMNOPQRSTUVWXYZ<"
+const anything = digits + letters
 
+// A field, its indexes in the zone's characters, and what was scanned there.
+data Part { field: Field, places: List<Int>, scanned: Text, is_personal_number: Bool }
+
+// Where a card's number ends is taken from the scan, since a misread filler moves it.
+fn parts_of(issued: Issued, chars: [Char]) -> List<Part> {
+  number = issued.number_at[..10]
+  optional = issued.number_at[10..] + issued.optional_at
+  is_marked = issued.layout is :td1 | :td2 and chars[number[9]] is '<' | 'K'
+  room = if issued.layout == :td1 { 15 } else { 7 }
+  run_on = if is_marked { text_at(chars, optional[..room]).find_or_end('<') } else { 0 }
+  places: List<(Field, List<Int>)> = [
+    (:document_code, [0, 1]),
+    (:issuing_state, [2, 3, 4]),
+    (:name, issued.name_at),
+    (:number, number + optional[..run_on]),
+    (:nationality, issued.nationality_at),
+    (:birth_date, issued.born_at),
+    (:sex, issued.sex_at),
+    (:expiry_date, issued.expires_at),
+    (:optional_data, optional[run_on..]),
+    (:composite_digit, issued.composite_at),
+  ]
+
+  places.map(((field, at)) => Part {
+    field,
+    places: at,
+    scanned: text_at(chars, at),
+    is_personal_number: field == :optional_data and issued.layout == :td3,
+  })
+}
+
+// What an index can hold.
+fn Part.alphabet_at(self, at: Int) -> Text {
+  is_last = at == @scanned.size - 1
+  match @field {
+    :document_code | :issuing_state | :nationality | :sex => letters
+    :name => if at < padding_start(@scanned) { letters } else { "<" }
+    :number => if is_last { digits } else if at == 9 { "<" } else { anything }
+    :birth_date => if is_last { digits } else { digits + "<" }
+    :expiry_date | :composite_digit => digits
+    :optional_data => if is_last and @is_personal_number { digits + "<" } else { anything }
+  }
+}
+
+fn padding_start(name: Str) -> Int {
+  doubles = List.filled_by(name.size, at => at).filter(at => name[at..].starts_with("<<"))
+  doubles.get(1) else name.size
+}
+
+fn look_alikes(char: Str) -> Text {
+  if char == "K" { return "<" }
+  (issuer.confusions.first_where(group => group.contains(char)) else "").replace(char, "")
+}
+
+fn with_char(text: Str, at: Int, char: Char) -> Text { "{text[..at]}{char}{text[at + 1..]}" }
+
+// The look-alikes of what was scanned at an index, if the index can hold them.
+fn Part.swaps_at(self, at: Int) -> List<Char> {
+  holds = @alphabet_at(at)
+  look_alikes(@scanned[at..at + 1]).char_list().filter(char => holds.contains("{char}"))
+}
+
+// Every text that's within so many guesses of the scan. A name takes the likeliest swap instead.
+fn Part.variants(self, guesses: Int) -> List<Text> {
+  var forced = copy @scanned
+  for at in 0..forced.size {
+    swaps = @swaps_at(at)
+    is_forced = swaps.size == 1 or (swaps.size > 1 and @field == :name)
+    if is_forced and not @alphabet_at(at).contains(forced[at..at + 1]) {
+      forced = with_char(forced, at, swaps[0])
+    }
+  }
+
+  if @field == :name { return [forced] }
   var found = Set.of([forced])
   for _ in 0..guesses {
-    for text in found.keys() {
-      for at in 0..text.size {
-        char = text[at..at + 1]
-        group = if char == "K" {
-          "<"
-        } else {
-          confusions.first_where(each => each.contains(char)) else ""
-        }
-
-        if not is_free(at) { continue }
-        for other in group.chars { found.add("{text[..at]}{other}{text[at + 1..]}") }
-      }
+    texts = found.keys()
+    for at in 0..forced.size {
+      for char in @swaps_at(at) { found.extend(texts.map(text => with_char(text, at, char))) }
     }
   }
 
   found.keys()
 }
 
-fn passing(
-  scanned: Str,
-  is_free: fn(Int) -> Bool,
-  guesses: Int,
-  passes: fn(Str) -> Bool,
-) -> List<Text> {
-  if passes(scanned) { return [scanned] }
-  variants(scanned, is_free, guesses).filter(text => passes(text))
+fn Part.passes(self, text: Str) -> Bool {
+  match @field {
+    :document_code => "PVIAC".has(text[0]) and letters.has(text[1])
+    :issuing_state | :nationality => states.parse(text.char_list()) is not none
+    :name => text.bytes.all(byte => letters.has(byte))
+      and not is_blank(text)
+      and is_blank(text[padding_start(text)..])
+    :number => is_number(text)
+    :birth_date => is_date(text, true)
+    :sex => "FMX<".contains(text)
+    :expiry_date => is_date(text, false)
+    :optional_data => not @is_personal_number or is_blank(text) or ends_in_its_digit(text)
+    :composite_digit => digits.contains(text)
+  }
 }
+
+fn Part.passing(self, guesses: Int) -> List<Text> {
+  if @passes(@scanned) { return [@scanned] }
+  @variants(guesses).filter(text => @passes(text))
+}
+
+fn is_blank(text: Str) -> Bool { text.count("<") == text.size }
 
 fn ends_in_its_digit(text: Str) -> Bool { text.ends_with(check_digit(text[..text.size - 1])) }
 
 fn is_number(text: Str) -> Bool {
   if text.starts_with("<") { return false }
   if text.size == 10 { return ends_in_its_digit(text) }
-  not text[10..].contains("<") and ends_in_its_digit(text[..9] + text[10..])
+  text[9] == '<' and not text[10..].contains("<") and ends_in_its_digit(text[..9] + text[10..])
 }
 
-fn is_date(text: Str, may_have_zeros: Bool) -> Bool {
-  number = text.to_u64() else return false
-  least = if may_have_zeros { 1 } else { 0 }
-  (year, month, day) = (Int(number / 100_000), Int(number / 1000 % 100), Int(number / 10 % 100))
+fn is_date(text: Str, may_be_unknown: Bool) -> Bool {
+  pairs = [0, 2, 4].map(at => text[at..at + 2])
+  written = pairs.map(pair => if may_be_unknown and pair == "<<" { "00" } else { pair }).join("")
+  number = Int(written.to_u64() else return false)
+  least = if may_be_unknown { 1 } else { 0 }
+  (year, month, day) = (number / 10_000, number / 100 % 100, number % 100)
   ends_in_its_digit(text) and Date.of(2000 + year, max(month, least), max(day, least)) is not none
 }
 
-// The combinations of the fields' candidates that pass the composite digit.
-fn combinations(issued: Issued, fields: [List<Text>], places: [List<Int>]) -> List<List<Text>> {
+fn is_covered(issued: Issued, part: Part) -> Bool {
+  not issued.composite_at.is_empty()
+    and part.field is :number | :birth_date | :expiry_date | :optional_data | :composite_digit
+}
+
+// The combinations of the fields' candidates that pass the composite digit. A field that it doesn't
+// cover is left empty.
+fn combinations(issued: Issued, parts: [Part], fields: [List<Text>]) -> List<List<Text>> {
   var all: List<List<Text>> = [[]]
-  for texts in fields {
+  for field, own in fields {
+    texts: List<Text> = if is_covered(issued, parts[field]) { own } else { [""] }
     all = all.flat_map(start => texts.map(text => start + [text]))
   }
 
   all.filter(combination => {
     var chars = copy issued.chars
     for field, text in combination {
-      for index, at in places[field] { chars[at] = Char(text[index]) }
+      for index, byte in text.bytes { chars[parts[field].places[index]] = Char(byte) }
     }
 
     issued.composite_at.is_empty()
@@ -77,104 +165,172 @@ fn combinations(issued: Issued, fields: [List<Text>], places: [List<Int>]) -> Li
   })
 }
 
-// The outcome for the number, the birth date, the expiry date and the optional data, and the
-// characters once they've been repaired.
-fn model(issued: Issued, chars: [Char], guesses: Int) -> (List<Text>, List<Char>) {
-  places = [
-    issued.number_at,
-    issued.born_at,
-    issued.expires_at,
-    issued.optional_at,
-    issued.composite_at,
-  ]
-  scans = places.map(field => text_at(chars, field))
-  var fields: List<List<Text>> = [
-    passing(scans[0], at => at != 9 and at != scans[0].size - 1, guesses, is_number),
-    passing(scans[1], _ => false, 0, text => is_date(text, true)),
-    passing(scans[2], _ => false, 0, text => is_date(text, false)),
-    passing(
-      scans[3],
-      at => at < 14,
-      guesses,
-      text => issued.layout != :td3 or ends_in_its_digit(text),
-    ),
-    variants(scans[4], _ => false, 0),
-  ]
-
-  var found = combinations(issued, fields, places)
+// What the reader should say of each field, given as its characters.
+fn readings(issued: Issued, parts: [Part], guesses: Int) -> List<Reading<Text>> {
+  fields = parts.map(part => part.passing(guesses))
+  var found = combinations(issued, parts, fields)
   if found.is_empty() and issued.layout is :td1 | :td2 {
     var widened = copy fields
-    widened[3] = variants(scans[3], _ => true, guesses)
-    found = combinations(issued, widened, places)
+    widened[Int(Field.optional_data)] = parts[Int(Field.optional_data)].variants(guesses)
+    found = combinations(issued, parts, widened)
   }
 
-  is_visa = issued.composite_at.is_empty()
-  var outcomes = List<Text>(), repaired = copy chars
-  for field, own in fields {
-    left = if is_visa { copy own } else { Set.of(found.map(each => each[field])).keys() }
-    if left is [only] {
-      for index, at in places[field] { repaired[at] = Char(only[index]) }
+  parts.map(part => {
+    own = fields[Int(part.field)]
+    is_checked = is_covered(issued, part) or part.field is :number | :birth_date | :expiry_date
+    left = if is_covered(issued, part) {
+      Set.of(found.map(each => each[Int(part.field)])).keys()
+    } else {
+      own
     }
 
-    outcomes.push(match left {
-      [] => if own.is_empty() { "unreadable" } else { "unconfirmed {own.size}" }
-      [_] if is_visa and field == 3 => "unchecked"
-      [only] => if only == scans[field] { "verified" } else { "repaired" }
-      else => "ambiguous {left.size}"
-    })
-  }
-
-  (outcomes[..4], repaired)
+    match left {
+      [] => if own.is_empty() { :unreadable(part.scanned) } else { :unconfirmed(own) }
+      [only] if not is_checked => :unchecked(only)
+      [only] => if only == part.scanned { :verified(only) } else { :repaired(only) }
+      else => :ambiguous(left)
+    }
+  })
 }
 
-fn outcome<T>(reading: Reading<T>) -> Text {
+// A field's value, written as `outcomes` writes the reader's.
+fn Part.value(self, text: Str) -> Text {
+  match @field {
+    :number => (if text.size == 10 {
+      text[..9]
+    } else {
+      text[..9] + text[10..text.size - 1]
+    }).trim_chars("<")
+    :birth_date => text[..2] + [2, 4].map(at => text[at..at + 2].replace("00", "<<")).join("")
+    :expiry_date => text[..6]
+    :sex => text.replace("X", "<")
+    :name => {
+      (surname, given_names) = text.cut_text("<<")
+      words =
+        [surname, given_names else ""].map(each => each.replace("<", " ").words().list().join(" "))
+      "{words} {not text.ends_with("<")}"
+    }
+    :optional_data if @is_personal_number => text[..14].trim_chars("<")
+    :optional_data if @places.last() == 58 =>
+      [text[..text.size - 11], text[text.size - 11..]].map(each => each.trim_chars("<")).join("/")
+    else => text.trim_chars("<")
+  }
+}
+
+// The candidates of a field in doubt may come in any order.
+fn outcome<T>(reading: Reading<T>, written: fn(T) -> Text) -> Text {
   match reading {
-    :verified(_) => "verified"
-    :repaired(_) => "repaired"
-    :unchecked(_) => "unchecked"
-    :ambiguous(values) => "ambiguous {values.size}"
-    :unconfirmed(values) => "unconfirmed {values.size}"
-    :unreadable(_) => "unreadable"
+    :verified(value) => "verified {written(value)}"
+    :repaired(value) => "repaired {written(value)}"
+    :unchecked(value) => "unchecked {written(value)}"
+    :ambiguous(values) => "ambiguous {values.map(written).sorted()}"
+    :unconfirmed(values) => "unconfirmed {values.map(written).sorted()}"
+    :unreadable(scanned) => "unreadable {scanned}"
   }
 }
 
-// Misreads a few characters of the checked fields, mostly as look-alikes. Fillers are left alone,
-// since they decide where a long number ends.
-fn damaged(edit rng: Rng, issued: Issued) -> List<Char> {
-  places = (
-    issued.number_at + issued.born_at + issued.expires_at + issued.optional_at + issued.composite_at
-  ).filter(at => issued.chars[at] != '<')
-  var chars = copy issued.chars
-  for _ in 0..rng.below(7) {
+// Every field but the composite digit, in the order of Field's cases.
+fn outcomes(document: Document) -> List<Text> {
+  [
+    outcome(document.document_code, text => text),
+    outcome(document.issuing_state, text => text),
+    match document.name {
+      :unchecked(name) =>
+        "unchecked {[name.surname, name.given_names].list()} {name.may_be_cut_short}"
+      :unreadable(scanned) => "unreadable {scanned}"
+    },
+    outcome(document.number, text => text),
+    outcome(document.nationality, text => text),
+    outcome(document.birth_date, date => yymmdd(date.year, date.month, date.day)),
+    outcome(document.sex, sex => letter_for(sex)),
+    outcome(document.expiry_date, date => yymmdd(date.year, date.month, date.day)),
+    outcome(document.optional_data, places => places.join("/")),
+  ]
+}
+
+fn Part.swap(self, issued: Issued, index: Int, replacement: Char) -> Swap {
+  (at, width) = (@places[index], issued.width())
+  scanned = Char(@scanned[index])
+  Swap { field: @field, line: at / width + 1, column: at % width + 1, scanned, replacement }
+}
+
+const blind_swaps = [('6', 'G'), ('G', '6'), ('K', '<')]
+
+fn expect_agreement(issued: Issued, chars: [Char], guesses: Guesses) {
+  parts = parts_of(issued, chars)
+  var expected = List<Text>(), repairs = List<Swap>(), blind_spots = List<Swap>()
+  for field, reading in readings(issued, parts, guesses) {
+    part = parts[field]
+    if part.field != :composite_digit { expected.push(outcome(reading, text => part.value(text))) }
+    text = reading.settled() else continue
+    for at, char in text.char_list() {
+      if text[at] != part.scanned[at] { repairs.push(part.swap(issued, at, char)) }
+      (_, twin) = blind_swaps.first_where(pair => pair.0 == char) else continue
+      if reading is not :unchecked(_) and part.passes(with_char(text, at, twin)) {
+        blind_spots.push(part.swap(issued, at, twin))
+      }
+    }
+  }
+
+  document = read_document(issued.lines(chars), today, guesses)
+  expect outcomes(document) == expected
+  expect document.repairs == repairs.sorted_by(each => (each.line, each.column))
+  expect document.blind_spots == blind_spots.sorted_by(each => (each.line, each.column))
+}
+
+// Misreads a few characters at these places, mostly as look-alikes.
+fn damage(edit rng: Rng, edit chars: List<Char>, places: [Int], most: Int) {
+  for _ in 0..rng.below(most + 1) {
     at = places[rng.below(places.size)]
     chars[at] = if rng.below(8) == 0 {
-      Char(alphabet[rng.below(20)])
+      Char(anything[rng.below(anything.size)])
     } else {
       issuer.misread(edit rng, chars[at])
     }
   }
-
-  chars
 }
 
-test "the reader agrees with the model" (seed: u64, guesses: Guesses) {
+test "the reader agrees with the model on the checked fields" (seed: u64, guesses: Guesses) {
   var rng = random.new(seed)
   for _ in 0..10 {
     issued = issuer.issue(edit rng)
-    var chars = damaged(edit rng, issued)
-    document = read_document(issued.lines(chars), today, guesses)
-    (outcomes, repaired) = model(issued, chars, guesses)
-    expect outcomes == [
-      outcome(document.number),
-      outcome(document.birth_date),
-      outcome(document.expiry_date),
-      outcome(document.optional_data),
-    ]
+    var chars = copy issued.chars
+    damage(edit rng, edit chars, issued.checked_at().filter(at => chars[at] != '<'), 6)
+    expect_agreement(issued, chars, guesses)
+  }
+}
 
-    for repair in document.repairs {
-      chars[issued.index_of(repair.line, repair.column)] = repair.replacement
+test "the reader agrees with the model when fillers are misread too" (seed: u64, guesses: Guesses) {
+  var rng = random.new(seed)
+  for _ in 0..10 {
+    issued = issuer.issue(edit rng)
+    var chars = copy issued.chars
+    damage(edit rng, edit chars, issued.checked_at(), 2)
+
+    // These are the mark and the end of a long number, and a personal number's check digit.
+    edges = [
+      issued.number_at[9],
+      issued.optional_at[0],
+      issued.optional_at[issued.optional_at.size - 1],
+    ]
+    for at in edges {
+      if chars[at] == '<' and rng.below(2) == 0 { chars[at] = 'K' }
     }
 
-    expect chars == repaired
+    expect_agreement(issued, chars, guesses)
+  }
+}
+
+test "the reader agrees with the model on the unchecked fields" (seed: u64, guesses: Guesses) {
+  var rng = random.new(seed)
+  for _ in 0..10 {
+    issued = issuer.issue(edit rng)
+    var chars = copy issued.chars
+
+    // The first character is only misread as a look-alike, since a V there would change the layout.
+    if rng.below(4) == 0 { chars[0] = issuer.misread(edit rng, chars[0]) }
+    damage(edit rng, edit chars, [1, 2, 3, 4].list() + issued.nationality_at + issued.sex_at, 5)
+    damage(edit rng, edit chars, issued.name_at, 4)
+    expect_agreement(issued, chars, guesses)
   }
 }

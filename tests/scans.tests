@@ -3,14 +3,9 @@
 import random
 import ../passport_lines { Document, read_document }
 import ../reader/candidates { Guesses }
-import ../reader/dates { BirthDate }
 import ../reader/layout { UnknownLayout }
 import ../reader/names { Name }
-import ./issuer { Issued, look_alike, misread, today }
-
-fn birth_date_of(issued: Issued) -> BirthDate {
-  BirthDate { year: issued.born.year, month: issued.born.month, day: issued.born.day }
-}
+import ./issuer { look_alike, misread, today }
 
 test "a clean document is verified, with no repairs" (seed: u64, guesses: Guesses) {
   var rng = random.new(seed)
@@ -25,10 +20,12 @@ test "a clean document is verified, with no repairs" (seed: u64, guesses: Guesse
       may_be_cut_short: issued.surname.size + 2 + issued.given_names.size == room,
     })
 
-    expect document.issuing_state == :unchecked("NLD") and document.nationality == :unchecked("ESP")
-    expect document.sex == :unchecked(:male)
+    expect document.document_code == :unchecked(issued.code)
+    expect document.issuing_state == :unchecked(issued.state)
+    expect document.nationality == :unchecked(issued.nationality)
+    expect document.sex == :unchecked(issued.sex)
     expect document.number == :verified(issued.number)
-    expect document.birth_date == :verified(birth_date_of(issued))
+    expect document.birth_date == :verified(issued.born)
     expect document.expiry_date == :verified(issued.expires)
     expect document.optional_data.settled() == issued.optional_data
   }
@@ -44,7 +41,7 @@ test "one look-alike in a number never gives a wrong one without warning" (seed:
     chars[wrong_at] = misread(edit rng, chars[wrong_at])
 
     document = read_document(issued.lines(chars), today, 1)
-    expect document.birth_date.settled() == birth_date_of(issued)
+    expect document.birth_date.settled() == issued.born
     expect document.expiry_date.settled() == issued.expires
     expect match document.number {
       :verified(number) => number == issued.number or document.blind_spots.any(spot => {
@@ -68,7 +65,7 @@ test "making the listed repairs gives the same values, and leaves nothing to rep
     var chars = copy issued.chars
     for _ in 0..rng.below(12) {
       at = rng.below(chars.size)
-      chars[at] = if chars[at] == '<' { 'K' } else { misread(edit rng, chars[at]) }
+      chars[at] = misread(edit rng, chars[at])
     }
 
     first = read_document(issued.lines(chars), today, guesses)
