@@ -152,6 +152,41 @@ test "a long number's marker may be read as K" {
   expect described(card.repairs) == ["number 1:15 K><"]
 }
 
+// The number is D23145890734, and the filler after its check digit, 9, was read as K.
+fn with_k_for_its_end(optional_data: Str, composite_digit: Str) -> Text {
+  specimens.td1_long_number
+    .replace("7349<<<<<<<<<<<", "7349K{optional_data.pad_end(10, '<')}")
+    .replace("<6", "<{composite_digit}")
+}
+
+test "a K that could be a long number's end is a blind spot, if the longer number passes too" {
+  card = scanned(with_k_for_its_end("127", "6"))
+  expect card.number == :verified("D231458907349K12")
+  expect described(card.blind_spots) == ["number 1:20 K><"]
+}
+
+test "a long number isn't repaired if a K could be its end" {
+  // O231458907349K13 would pass both check digits.
+  card = scanned(with_k_for_its_end("13I", "0"))
+  expect card.number == :unreadable("D23145890<7349K13I") and card.repairs == []
+  expect card.optional_data is :unconfirmed(_)
+  expect scanned(with_k_for_its_end("", "6")).number == :unreadable("D23145890<7349K")
+}
+
+test "a K that can't be a long number's end doesn't stop a repair" {
+  card = scanned(specimens.td1_long_number.replace("7349", "3K4Z").replace("<6", "<0"))
+  expect card.number == :repaired("D231458903K4") and card.blind_spots == []
+}
+
+test "a K in a blank personal number is repaired, unless the check digit would hide it" {
+  blank = specimens.td3.replace("ZE184226B<<<<<10", "<<<<<<<<<<<<<<<8")
+  expect scanned(blank.replace("<8", "K8")).optional_data == :repaired([""])
+  expect scanned(blank.replace("<<8", "K<8")).optional_data == :repaired([""])
+  hidden = scanned(blank.replace("<<8", "K08"))
+  expect hidden.optional_data == :verified(["K"])
+  expect described(hidden.blind_spots) == ["optional_data 2:42 K><"]
+}
+
 test "the composite digit can choose among a long number's candidates" {
   // Several pass the number's own digit, but the marker shifts the weights of the composite one.
   scan = specimens.td1_long_number.replace("7349", "7S45")

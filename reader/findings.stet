@@ -84,6 +84,7 @@ pub fn Finding.blind_spots(self, layout: Layout, today: Today) -> List<Swap> {
       if check_digit.value_of(other) % 10 != check_digit.value_of(char) % 10 { continue }
       var twin = copy chars
       twin[index] = other
+      if formats.could_end_at(@slot.format, chars, index) { twin.truncate(index) }
       if formats.passes(@slot.format, twin, today) {
         spots.push(swap_at(layout, @slot, index, other))
       }
@@ -112,7 +113,21 @@ fn search_alone(slot: Slot, today: Today, guesses: Guesses) -> Search {
 
   scanned = slot.scanned
   if formats.passes(slot.format, scanned, today) { return Search { slot, passing: [scanned] } }
+  if is_end_in_doubt(slot, today, guesses) { return Search { slot, passing: [] } }
   search_look_alikes(slot, today, guesses)
+}
+
+// Whether a long number would pass if a guess made one of its Ks the filler that ends it. The slot
+// may then have optional data in it, and a repair would only make that look like a number.
+fn is_end_in_doubt(slot: Slot, today: Today, guesses: Guesses) -> Bool {
+  if guesses == 0 { return false }
+  for end in 0..slot.scanned.size {
+    if not formats.could_end_at(slot.format, slot.scanned, end) { continue }
+    shorter = candidates.allowed(slot.scanned[..end], formats.kinds(slot.format, end), guesses - 1)
+    if shorter.any(chars => formats.passes(slot.format, chars, today)) { return true }
+  }
+
+  false
 }
 
 fn search_look_alikes(slot: Slot, today: Today, guesses: Guesses) -> Search {

@@ -75,6 +75,12 @@ pub fn number(chars: [Char]) -> Text? {
   free_text(try check_digit.strip(chars[..number_width] + rest))
 }
 
+// Whether a long number has a K here that may really be the filler that ends it. If so, what
+// follows is optional data.
+pub fn could_end_at(format: Format, chars: [Char], index: Size) -> Bool {
+  format == :long_number and index > number_width + 1 and chars.get(index) == 'K'
+}
+
 pub fn birth_date(chars: [Char], today: Today) -> BirthDate? {
   dates.birth_date(try check_digit.strip(chars), today)
 }

@@ -118,7 +118,18 @@ fn Part.passes(self, text: Str) -> Bool {
 
 fn Part.passing(self, guesses: Int) -> List<Text> {
   if @passes(@scanned) { return [@scanned] }
+  if guesses > 0 and @shortened().any(part => part.variants(guesses - 1).any(is_number)) {
+    return []
+  }
+
   @variants(guesses).filter(text => @passes(text))
+}
+
+// Each long number that this one would be if a K in it were its end.
+fn Part.shortened(self) -> List<Part> {
+  ends = List.filled_by(@scanned.size, at => at).filter(at => at > 10 and @scanned[at] == 'K')
+  if @field != :number { return [] }
+  ends.map(end => Part { ..self, places: @places[..end], scanned: @scanned[..end] })
 }
 
 fn is_blank(text: Str) -> Bool { text.count("<") == text.size }
@@ -266,7 +277,9 @@ fn expect_agreement(issued: Issued, chars: [Char], guesses: Guesses) {
     for at, char in text.char_list() {
       if text[at] != part.scanned[at] { repairs.push(part.swap(issued, at, char)) }
       (_, twin) = blind_swaps.first_where(pair => pair.0 == char) else continue
-      if reading is not :unchecked(_) and part.passes(with_char(text, at, twin)) {
+      ends_number = part.field == :number and twin == '<' and at > 10
+      other: Text = if ends_number { text[..at] } else { with_char(text, at, twin) }
+      if reading is not :unchecked(_) and part.passes(other) {
         blind_spots.push(part.swap(issued, at, twin))
       }
     }

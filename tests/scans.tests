@@ -1,11 +1,12 @@
 // Reads random documents, both clean and misread, and checks what the crew list relies on.
 
-import random
+import random { Rng }
 import ../passport_lines { Document, read_document }
 import ../reader/candidates { Guesses }
 import ../reader/layout { UnknownLayout }
 import ../reader/names { Name }
-import ./issuer { look_alike, misread, today }
+import ../reader/readings { Reading }
+import ./issuer { Issued, look_alike, misread, today }
 
 test "a clean document is verified, with no repairs" (seed: u64, guesses: Guesses) {
   var rng = random.new(seed)
@@ -52,6 +53,50 @@ test "one look-alike in a number never gives a wrong one without warning" (seed:
       :ambiguous(numbers) => numbers.has(issued.number)
       else => false
     }
+  }
+}
+
+// Whether a field is called verified or repaired, and isn't what was issued.
+fn is_wrong<T: Equal>(reading: Reading<T>, issued: T) -> Bool {
+  reading is :verified(value) | :repaired(value) and value != issued
+}
+
+// Misreads one character, and expects a blind spot there if any checked field then comes out wrong.
+fn expect_no_silent_error(edit rng: Rng, issued: Issued, wrong_at: Int, guesses: Guesses) {
+  var chars = copy issued.chars
+  chars[wrong_at] = misread(edit rng, chars[wrong_at])
+  document = read_document(issued.lines(chars), today, guesses)
+  is_warned = document.blind_spots.any(spot => {
+    issued.index_of(spot.line, spot.column) == wrong_at
+      and spot.replacement == issued.chars[wrong_at]
+  })
+
+  expect is_warned or not is_wrong(document.number, issued.number)
+  expect is_warned or not is_wrong(document.optional_data, issued.optional_data)
+  expect not is_wrong(document.birth_date, issued.born)
+  expect not is_wrong(document.expiry_date, issued.expires)
+}
+
+type SomeGuesses = Guesses where it >= 1
+
+test "one look-alike anywhere never gives a wrong value without warning" (
+  seed: u64,
+  guesses: SomeGuesses,
+) {
+  var rng = random.new(seed)
+  issued = issuer.issue(edit rng)
+  for at in issued.checked_at() { expect_no_silent_error(edit rng, issued, at, guesses) }
+}
+
+test "a K for a long number's end never gives a wrong value without warning" (
+  seed: u64,
+  guesses: SomeGuesses,
+) {
+  var rng = random.new(seed)
+  for _ in 0..40 {
+    issued = issuer.issue(edit rng)
+    if issued.number.size <= 9 { continue }
+    expect_no_silent_error(edit rng, issued, issued.optional_at[0], guesses)
   }
 }
 
