@@ -34,6 +34,13 @@ pub table look_alikes(scanned: Char) -> List<Char> {
   else => []
 }
 
+// The table has just the look-alikes that NOTES.md lists.
+claim every scanned: Char {
+  every other: Char {
+    look_alikes(scanned).has(other) == looks_like(scanned, other)
+  }
+}
+
 // Lists every way to fill the positions with their scanned characters or look-alikes of them, so
 // that each fits its kind. A swap uses up a guess unless it's the only way to fill its position.
 pub fn allowed(scanned: [Char], kinds: [Kind], guesses: Guesses) -> List<List<Char>> {
@@ -89,12 +96,37 @@ pub fn choices_for(scanned: Char, kind: Kind) -> List<Char> {
 
 // Whether a field that was scanned like this may be read as chars.
 pub spec fn is_allowed(chars: [Char], scanned: [Char], kinds: [Kind], guesses: Int) -> Bool {
+  claim if result { has_only_look_alikes(chars, scanned) }
+
   if guesses < 0 or chars.size != scanned.size or kinds.size != scanned.size { return false }
   if chars.is_empty() { return true }
   last = chars.size - 1
   cost = if is_guess(chars[last], scanned[last], kinds[last]) { 1 } else { 0 }
   may_hold(chars[last], scanned[last], kinds[last])
     and is_allowed(chars[..last], scanned[..last], kinds[..last], guesses - cost)
+}
+
+// Whether each character is the scanned one, or a look-alike of it.
+pub spec fn has_only_look_alikes(chars: [Char], scanned: [Char]) -> Bool {
+  chars.size == scanned.size and every at in 0..chars.size {
+    chars[at] == scanned[at] or looks_like(scanned[at], chars[at])
+  }
+}
+
+pub spec fn looks_like(scanned: Char, other: Char) -> Bool {
+  scanned != other and (shape_of(scanned) == shape_of(other) or (scanned == 'K' and other == '<'))
+}
+
+spec fn shape_of(char: Char) -> Char {
+  match char {
+    'O' | 'D' | 'Q' => '0'
+    'I' => '1'
+    'Z' => '2'
+    'S' => '5'
+    'G' => '6'
+    'B' => '8'
+    else => char
+  }
 }
 
 spec fn may_hold(char: Char, scanned: Char, kind: Kind) -> Bool {

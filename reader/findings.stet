@@ -191,10 +191,13 @@ spec fn is_sound(search: Search, today: Today, guesses: Guesses) -> Bool {
 
 // The characters pass the field's own checks, and are either the scan or allowed in its place.
 spec fn is_candidate(chars: [Char], slot: Slot, today: Today, guesses: Guesses) -> Bool {
+  opaque
+
   formats.passes(slot.format, chars, today)
-    and (chars == slot.scanned or slot.format == :name or is_allowed(chars, slot, guesses))
+    and (chars == slot.scanned or is_allowed(chars, slot, guesses))
 }
 
 spec fn is_allowed(chars: [Char], slot: Slot, guesses: Guesses) -> Bool {
+  if slot.format == :name { return names.is_mended(chars, slot.scanned) }
   candidates.is_allowed(chars, slot.scanned, formats.kinds(slot.format, slot.scanned.size), guesses)
 }

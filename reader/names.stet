@@ -33,11 +33,33 @@ pub fn parse(chars: [Char]) -> Name? {
 // No check could choose among a name's candidates, so each character that can't be right becomes
 // its likeliest look-alike: a letter for a digit, and a filler for a K in the padding.
 pub fn mended(scanned: [Char]) -> List<Char> {
+  claim is_mended(result, scanned)
+
   end = padding_start(scanned)
   List.filled_by(scanned.size, at => {
     kind: candidates.Kind = if at < end { :letter_or_filler } else { :filler }
     candidates.choices_for(scanned[at], kind).first() else scanned[at]
   })
+}
+
+// Whether only look-alikes were swapped in, and only for a digit or for a K in the padding. So no
+// letter of the name itself is changed.
+pub spec fn is_mended(chars: [Char], scanned: [Char]) -> Bool {
+  opaque
+
+  candidates.has_only_look_alikes(chars, scanned) and every at in 0..chars.size {
+    chars[at] == scanned[at]
+      or scanned[at] is '0'..='9'
+      or (scanned[at] == 'K' and follows_two_double_fillers(scanned, at))
+  }
+}
+
+spec fn follows_two_double_fillers(chars: [Char], at: Int) -> Bool {
+  any second in 0..min(at, chars.size - 1) {
+    chars[second] == '<'
+      and chars[second + 1] == '<'
+      and any first in 0..second { chars[first] == '<' and chars[first + 1] == '<' }
+  }
 }
 
 // The first double filler ends the surname, and the next one, which may overlap it, ends the name.
