@@ -32,7 +32,7 @@ pub fn strip(chars: [Char]) -> [Char]? {
   if last is '0'..='9' and value_of(last) == of(body) { body } else { none }
 }
 
-spec fn weighted_sum(chars: [Char]) -> Int {
+pub spec fn weighted_sum(chars: [Char]) -> Int {
   claim result >= 0
 
   last = chars.last() else return 0
@@ -55,4 +55,11 @@ spec fn weighted_sum(chars: [Char]) -> Int {
 
 pub spec fn ends_in_its_digit(chars: [Char]) -> Bool {
   chars.last() is some(last) and Int(last) == Int('0') + weighted_sum(chars[..chars.size - 1]) % 10
+}
+
+// The sum grows by each character's value times its weight.
+pub proof fn one_more(chars: [Char], index: Size) {
+  require index < chars.size
+  claim weighted_sum(chars[..index + 1])
+    == weighted_sum(chars[..index]) + value_of(chars[index]) * weight_at(index)
 }

@@ -39,7 +39,7 @@ pub fn of(zone: Zone, today: Today, guesses: Guesses) -> List<Finding> {
   }
 
   searches = slots.of(zone).map(slot => search_alone(slot, today, guesses))
-  confirmed = confirm(zone.layout, searches, today, guesses)
+  confirmed = confirm(zone, searches, today, guesses)
   (confirmed else searches).map(search => {
     slot = search.slot
     check: Check = if composite.covers(zone.layout, slot.field) {
@@ -154,19 +154,19 @@ fn search_look_alikes(slot: Slot, today: Today, guesses: Guesses) -> Search {
 
 // Applies the composite check. It's the only check on a card's optional data, so that's guessed at
 // only if the check can't pass otherwise.
-fn confirm(layout: Layout, searches: [Search], today: Today, guesses: Guesses) -> List<Search>? {
+fn confirm(zone: Zone, searches: [Search], today: Today, guesses: Guesses) -> List<Search>? {
   proved require every search in searches { is_sound(search, today, guesses) }
   claim if result is some(kept) {
     every search in kept { is_sound(search, today, guesses) }
   }
 
-  if composite.narrow(layout, searches) is some(confirmed) { return confirmed }
+  if composite.narrow(zone, searches) is some(confirmed) { return confirmed }
   widened = searches.map(search => {
     if search.slot.format != :free_text { return search }
     search_look_alikes(search.slot, today, guesses)
   })
 
-  composite.narrow(layout, widened)
+  composite.narrow(zone, widened)
 }
 
 fn judge(scanned: [Char], passing: [List<Char>], check: Check) -> Reading<List<Char>> {
