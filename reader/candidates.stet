@@ -53,6 +53,8 @@ pub fn allowed(scanned: [Char], kinds: [Kind], guesses: Guesses) -> List<List<Ch
     if is_allowed(chars, scanned, kinds, guesses) { result.has(chars) }
   }
 
+  claim result.all_distinct(chars => chars)
+
   if scanned.is_empty() { return [[]] }
   last = scanned.size - 1
   choices = choices_for(scanned[last], kinds[last])
@@ -62,6 +64,11 @@ pub fn allowed(scanned: [Char], kinds: [Kind], guesses: Guesses) -> List<List<Ch
       if is_allowed(chars, scanned, kinds, guesses) and choices[..index].has(chars[last]) {
         found.has(chars)
       }
+    }
+
+    invariant found.all_distinct(chars => chars)
+    invariant every chars in found {
+      chars.size == scanned.size and choices[..index].has(chars[last])
     }
 
     left = if choice == scanned[last] or choices.size == 1 { guesses } else { guesses - 1 }
@@ -81,6 +88,8 @@ fn each_with(starts: [List<Char>], ending: Char) -> List<List<Char>> {
     if chars.last() == ending and starts.has(chars[..chars.size - 1]) { result.has(chars) }
   }
 
+  claim if starts.all_distinct(start => start) { result.all_distinct(chars => chars) }
+
   starts.map(start => start + [ending])
 }
 
@@ -90,6 +99,8 @@ pub fn choices_for(scanned: Char, kind: Kind) -> List<Char> {
   claim every char in result {
     is_guess(char, scanned, kind) == (char != scanned and result.size > 1)
   }
+
+  claim result.size <= 4 and result.all_distinct(char => char)
 
   ([scanned].list() + look_alikes(scanned)).filter(char => fits(kind, char))
 }

@@ -13,6 +13,8 @@ import ./slots { Field, Slot }
 pub data Search { slot: Slot, passing: List<List<Char>> }
   where passing.all(chars => chars.size == slot.scanned.size)
 
+pub spec fn Search.has_no_repeats(self) -> Bool { @passing.all_distinct(chars => chars) }
+
 pub fn covers(layout: Layout, field: Field) -> Bool {
   layout.has_composite_digit
     and field is :number | :birth_date | :expiry_date | :optional_data | :composite_digit
@@ -37,6 +39,7 @@ pub fn narrow(zone: Zone, searches: [Search]) -> List<Search>? {
 
   searches.map(search => {
     if not covers(zone.layout, search.slot.field) { return search }
+    prove search.has_no_repeats() by { unfold is_complete(zone, searches) }
     kept = narrow_one(search, covered, positions)
     proof the_right_ones_are_kept(zone, searches, covered, positions, search, kept)
     kept
@@ -46,6 +49,7 @@ pub fn narrow(zone: Zone, searches: [Search]) -> List<Search>? {
 // Keeps each candidate whose share the other fields can bring to 0.
 fn narrow_one(search: Search, covered: [Search], positions: [Size]) -> Search {
   claim keeps_what_can_add_up(result, search, covered, positions)
+  claim if search.has_no_repeats() { result.has_no_repeats() }
 
   others = totals(covered.filter(other => other.slot.field != search.slot.field), positions)
   passing =
@@ -162,7 +166,7 @@ pub spec fn is_narrowed(kept: Search, search: Search, zone: Zone, searches: [Sea
   opaque
 
   if not covers(zone.layout, search.slot.field) { return kept == search }
-  kept.slot == search.slot and every chars: List<Char> {
+  kept.slot == search.slot and kept.has_no_repeats() and every chars: List<Char> {
     kept.passing.has(chars) == any whole: List<Char> {
       is_combination(zone, searches, whole) and search.slot.chars_in(whole) == chars
     }
@@ -180,6 +184,7 @@ pub spec fn is_complete(zone: Zone, searches: [Search]) -> Bool {
       }
     })
     and has_only_digits(searches)
+    and every search in searches { search.has_no_repeats() }
 }
 
 pub spec fn are_in(zone: Zone, searches: [Search]) -> Bool {

@@ -1,5 +1,7 @@
 // Decides what each field of a zone says, and how sure that is.
 
+part proofs/findings
+
 import ./candidates { Guesses }
 import ./check_digit
 import ./composite { Search }
@@ -8,6 +10,7 @@ import ./formats
 import ./layout { Layout, Zone }
 import ./names
 import ./readings { Reading }
+import ./rules { Scan }
 import ./slots { Field, Slot }
 
 pub data Finding { slot: Slot, reading: Reading<List<Char>> }
@@ -21,35 +24,62 @@ pub data Swap { field: Field, line: Size, column: Size, scanned: Char, replaceme
 type Check = no_digit | passed | composite_failed
 
 pub fn of(zone: Zone, today: Today, guesses: Guesses) -> List<Finding> {
-  claim every finding in result {
-    if finding.reading.settled() is some(chars) {
-      is_candidate(chars, finding.slot, today, guesses)
-    }
-  }
+  spec scan = Scan { zone, slots: slots.of(zone), today, guesses }
 
-  claim every finding in result {
-    if finding.reading is :verified(chars) { chars == finding.slot.scanned }
-  }
+  claim result.map(finding => finding.slot) == scan.slots
+  claim every finding in result { finding.is_right(scan) }
 
-  // A name, a code or a sex is never verified.
-  claim every finding in result {
-    if finding.reading is :verified(_) | :repaired(_) {
-      finding.slot.format.has_check_digit or composite.covers(zone.layout, finding.slot.field)
-    }
-  }
-
-  searches = slots.of(zone).map(slot => search_alone(slot, today, guesses))
+  all = slots.of(zone)
+  searches = all.map(slot => search_alone(slot, today, guesses))
+  prove identical(searches.map(search => search.slot), all)
+  prove has_all_fields(scan) and are_searched(scan, searches, false)
   confirmed = confirm(zone, searches, today, guesses)
-  (confirmed else searches).map(search => {
-    slot = search.slot
-    check: Check = if composite.covers(zone.layout, slot.field) {
-      if confirmed is none { :composite_failed } else { :passed }
+  found = (confirmed else searches).map(
+    search => finding_from(search, zone.layout, confirmed is not none)
+  )
+  prove every index, finding in found { finding.is_right(scan) } by {
+    if confirmed is some(kept) {
+      confirmed_is_right(scan, kept[index], finding)
     } else {
-      if slot.format.has_check_digit { :passed } else { :no_digit }
+      unconfirmed_is_right(scan, searches[index], finding)
     }
+  }
 
-    Finding { slot, reading: judge(slot.scanned, search.passing, check) }
-  })
+  found
+}
+
+fn finding_from(search: Search, layout: Layout, is_confirmed: Bool) -> Finding {
+  claim result.slot == search.slot
+  claim is_judged(result, search, layout, is_confirmed)
+
+  slot = search.slot
+  check: Check = if composite.covers(layout, slot.field) {
+    if is_confirmed { :passed } else { :composite_failed }
+  } else {
+    if slot.format.has_check_digit { :passed } else { :no_digit }
+  }
+
+  Finding { slot, reading: judge(slot.scanned, search.passing, check) }
+}
+
+// Whether the reading says what's so of the field's candidates.
+pub spec fn Finding.is_right(self, scan: Scan) -> Bool {
+  opaque
+
+  is_checked = scan.has_check_digit(@slot.field)
+  match @reading {
+    :verified(chars) => is_checked and chars == @slot.scanned and scan.accepts_only(@slot, chars)
+    :repaired(chars) => is_checked and chars != @slot.scanned and scan.accepts_only(@slot, chars)
+    :unchecked(chars) => not is_checked and scan.accepts_only(@slot, chars)
+    :ambiguous(all) => all.size >= 2
+      and all[0] != all[1]
+      and every chars: List<Char> { all.has(chars) == scan.accepts(@slot, chars) }
+    :unconfirmed(all) => scan.accepts_nothing(@slot)
+      and not all.is_empty()
+      and every chars: List<Char> { all.has(chars) == scan.is_own_candidate(@slot, chars) }
+    :unreadable(_) => scan.accepts_nothing(@slot)
+      and every chars: List<Char> { not scan.is_own_candidate(@slot, chars) }
+  }
 }
 
 // Lists the characters in which the reading differs from the scan.
@@ -109,7 +139,7 @@ fn swap_at(layout: Layout, slot: Slot, index: Size, replacement: Char) -> Swap {
 
 // Searches by a field's own checks. A scan that passes them isn't second-guessed.
 fn search_alone(slot: Slot, today: Today, guesses: Guesses) -> Search {
-  claim is_sound(result, today, guesses)
+  claim result.slot == slot and is_searched(result, today, guesses, false)
 
   scanned = slot.scanned
   if formats.passes(slot.format, scanned, today) { return Search { slot, passing: [scanned] } }
@@ -120,8 +150,15 @@ fn search_alone(slot: Slot, today: Today, guesses: Guesses) -> Search {
 // Whether a long number would pass if a guess made one of its Ks the filler that ends it. The slot
 // may then have optional data in it, and a repair would only make that look like a number.
 fn is_end_in_doubt(slot: Slot, today: Today, guesses: Guesses) -> Bool {
+  claim result == rules.could_end_early(slot, today, guesses)
+
+  proof unfold rules.could_end_early(slot, today, guesses)
   if guesses == 0 { return false }
   for end in 0..slot.scanned.size {
+    invariant slot.format != :long_number or every done in 11..end {
+      not (slot.scanned[done] == 'K' and rules.passes_up_to(done, slot, today, guesses - 1))
+    }
+
     if not formats.could_end_at(slot.format, slot.scanned, end) { continue }
     shorter = candidates.allowed(slot.scanned[..end], formats.kinds(slot.format, end), guesses - 1)
     if shorter.any(chars => formats.passes(slot.format, chars, today)) { return true }
@@ -131,15 +168,12 @@ fn is_end_in_doubt(slot: Slot, today: Today, guesses: Guesses) -> Bool {
 }
 
 fn search_look_alikes(slot: Slot, today: Today, guesses: Guesses) -> Search {
-  claim result.slot == slot and is_sound(result, today, guesses)
+  claim result.slot == slot and result.has_no_repeats()
 
   // No candidate is missed, so one that seems to be alone really is.
   claim every chars: List<Char> {
-    if slot.format != :name
-        and is_allowed(chars, slot, guesses)
-        and formats.passes(slot.format, chars, today) {
-      result.passing.has(chars)
-    }
+    result.passing.has(chars)
+      == (rules.is_allowed(chars, slot, guesses) and formats.passes(slot.format, chars, today))
   }
 
   scanned = slot.scanned
@@ -155,18 +189,56 @@ fn search_look_alikes(slot: Slot, today: Today, guesses: Guesses) -> Search {
 // Applies the composite check. It's the only check on a card's optional data, so that's guessed at
 // only if the check can't pass otherwise.
 fn confirm(zone: Zone, searches: [Search], today: Today, guesses: Guesses) -> List<Search>? {
-  proved require every search in searches { is_sound(search, today, guesses) }
+  spec scan = Scan { zone, slots: searches.map(search => search.slot), today, guesses }
+
+  proved require has_all_fields(scan) and are_searched(scan, searches, false)
   claim if result is some(kept) {
-    every search in kept { is_sound(search, today, guesses) }
+    kept.size == searches.size and every index, search in kept {
+      search.slot == searches[index].slot and is_confirmed(scan, search)
+    }
+  } else {
+    every slot in scan.slots {
+      if composite.covers(zone.layout, slot.field) { scan.accepts_nothing(slot) }
+    }
   }
 
-  if composite.narrow(zone, searches) is some(confirmed) { return confirmed }
-  widened = searches.map(search => {
-    if search.slot.format != :free_text { return search }
-    search_look_alikes(search.slot, today, guesses)
-  })
+  proof searches_are_complete(scan, searches, false)
+  proof combinations_agree(scan, searches, false)
+  if composite.narrow(zone, searches) is some(confirmed) {
+    prove every index, search in confirmed {
+      search.slot == searches[index].slot and is_confirmed(scan, search)
+    } by {
+      narrowed_is_confirmed(scan, searches, index, search, false)
+    }
 
-  composite.narrow(zone, widened)
+    return confirmed
+  }
+
+  prove scan.needs_wide_search()
+  widened = searches.map(search => widen(search, today, guesses))
+  prove are_searched(scan, widened, true)
+  proof searches_are_complete(scan, widened, true)
+  proof combinations_agree(scan, widened, true)
+  confirmed = composite.narrow(zone, widened)
+  proof if confirmed is some(kept) {
+    prove every index, search in kept {
+      search.slot == searches[index].slot and is_confirmed(scan, search)
+    } by {
+      narrowed_is_confirmed(scan, widened, index, search, true)
+    }
+  } else {
+    nothing_is_accepted(scan)
+  }
+
+  confirmed
+}
+
+fn widen(search: Search, today: Today, guesses: Guesses) -> Search {
+  claim result.slot == search.slot
+  claim if is_searched(search, today, guesses, false) { is_searched(result, today, guesses, true) }
+
+  if search.slot.format != :free_text { return search }
+  search_look_alikes(search.slot, today, guesses)
 }
 
 fn judge(scanned: [Char], passing: [List<Char>], check: Check) -> Reading<List<Char>> {
@@ -183,21 +255,4 @@ fn judge(scanned: [Char], passing: [List<Char>], check: Check) -> Reading<List<C
     [only] => if only == scanned { :verified(only) } else { :repaired(only) }
     else => :ambiguous(passing)
   }
-}
-
-spec fn is_sound(search: Search, today: Today, guesses: Guesses) -> Bool {
-  every chars in search.passing { is_candidate(chars, search.slot, today, guesses) }
-}
-
-// The characters pass the field's own checks, and are either the scan or allowed in its place.
-spec fn is_candidate(chars: [Char], slot: Slot, today: Today, guesses: Guesses) -> Bool {
-  opaque
-
-  formats.passes(slot.format, chars, today)
-    and (chars == slot.scanned or is_allowed(chars, slot, guesses))
-}
-
-spec fn is_allowed(chars: [Char], slot: Slot, guesses: Guesses) -> Bool {
-  if slot.format == :name { return names.is_mended(chars, slot.scanned) }
-  candidates.is_allowed(chars, slot.scanned, formats.kinds(slot.format, slot.scanned.size), guesses)
 }

@@ -527,6 +527,7 @@ proof fn the_right_ones_are_kept(
 ) {
   require is_ready(zone, covered, positions), stand_for(zone, searches, covered)
   require covered.has(search), keeps_what_can_add_up(kept, search, covered, positions)
+  require kept.has_no_repeats()
   claim is_narrowed(kept, search, zone, searches)
 
   prove every chars in kept.passing {

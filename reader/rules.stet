@@ -1,0 +1,99 @@
+// Says which candidates a field has, and which of them pass all its checks. Only claims use this,
+// so it describes every combination, and not a way to search for them.
+
+import ./candidates { Guesses }
+import ./composite
+import ./dates { Today }
+import ./formats
+import ./layout { Zone }
+import ./names
+import ./slots { Field, Slot }
+
+// A zone that's being read, its fields, and the caller's arguments.
+pub spec data Scan { zone: Zone, slots: List<Slot>, today: Today, guesses: Guesses }
+
+// Whether the characters are a candidate for the field, and pass every check that covers it.
+pub spec fn Scan.accepts(self, slot: Slot, chars: [Char]) -> Bool {
+  opaque
+
+  if not composite.covers(@zone.layout, slot.field) { return @is_own_candidate(slot, chars) }
+
+  any whole: List<Char> {
+    @is_combination(whole, @needs_wide_search()) and slot.chars_in(whole) == chars
+  }
+}
+
+pub spec fn Scan.accepts_only(self, slot: Slot, chars: [Char]) -> Bool {
+  @accepts(slot, chars) and every other: List<Char> {
+    if @accepts(slot, other) { other == chars }
+  }
+}
+
+pub spec fn Scan.accepts_nothing(self, slot: Slot) -> Bool {
+  every chars: List<Char> { not @accepts(slot, chars) }
+}
+
+// Whether the characters are a candidate, going by the field's own checks alone.
+pub spec fn Scan.is_own_candidate(self, slot: Slot, chars: [Char]) -> Bool {
+  is_candidate(chars, slot, @today, @guesses, false)
+}
+
+// Whether a whole zone passes the composite digit, and has a candidate in each field that it
+// covers.
+pub spec fn Scan.is_combination(self, whole: [Char], is_wide: Bool) -> Bool {
+  opaque
+
+  composite.passes(@zone.layout, whole) and every slot in @slots {
+    if composite.covers(@zone.layout, slot.field) {
+      is_candidate(slot.chars_in(whole), slot, @today, @guesses, is_wide)
+    }
+  }
+}
+
+// A card's optional data is only guessed at if the composite digit can't pass otherwise.
+pub spec fn Scan.needs_wide_search(self) -> Bool {
+  not any whole: List<Char> { @is_combination(whole, false) }
+}
+
+pub spec fn Scan.has_check_digit(self, field: Field) -> Bool {
+  field is :number | :birth_date | :expiry_date
+    or (field is :optional_data | :composite_digit and @zone.layout is :td1 | :td2 | :td3)
+}
+
+// Whether the characters pass the field's own checks, and are allowed in place of the scan. A scan
+// that passes is its field's only candidate, except for optional data in a wide search.
+pub spec fn is_candidate(
+  chars: [Char],
+  slot: Slot,
+  today: Today,
+  guesses: Guesses,
+  is_wide: Bool,
+) -> Bool {
+  opaque
+
+  if not formats.passes(slot.format, chars, today) { return false }
+  if is_wide and slot.format == :free_text { return is_allowed(chars, slot, guesses) }
+  if formats.passes(slot.format, slot.scanned, today) { return chars == slot.scanned }
+  is_allowed(chars, slot, guesses) and not could_end_early(slot, today, guesses)
+}
+
+pub spec fn is_allowed(chars: [Char], slot: Slot, guesses: Guesses) -> Bool {
+  if slot.format == :name { return chars == names.mended(slot.scanned) }
+  candidates.is_allowed(chars, slot.scanned, formats.kinds(slot.format, slot.scanned.size), guesses)
+}
+
+// Whether a shorter number would pass, with one guess spent on ending a long one at a K.
+pub spec fn could_end_early(slot: Slot, today: Today, guesses: Guesses) -> Bool {
+  opaque
+
+  slot.format == :long_number and any end in 11..slot.scanned.size {
+    slot.scanned[end] == 'K' and passes_up_to(end, slot, today, guesses - 1)
+  }
+}
+
+pub spec fn passes_up_to(end: Int, slot: Slot, today: Today, guesses: Int) -> Bool {
+  0 <= end <= slot.scanned.size and any chars: List<Char> {
+    candidates.is_allowed(chars, slot.scanned[..end], formats.kinds(slot.format, end), guesses)
+      and formats.passes(slot.format, chars, today)
+  }
+}
