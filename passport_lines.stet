@@ -2,15 +2,19 @@
 
 must only panic explicitly
 
+part claims, proofs/document
+
 import time { Date }
 import ./reader/candidates { Guesses }
+import ./reader/composite
 import ./reader/dates { BirthDate, Today }
 import ./reader/findings { Finding, Swap }
 import ./reader/formats { Sex }
 import ./reader/layout { Layout, UnknownLayout, Zone }
 import ./reader/names { Name }
 import ./reader/readings { Reading }
-import ./reader/slots { Field }
+import ./reader/rules { Scan }
+import ./reader/slots { Field, Slot }
 import ./reader/states
 
 // A name has no check digit, so there's no way to report one as verified.
@@ -49,8 +53,47 @@ pub data Document {
 // each field, and 1 suits most scans.
 export fn read_document(scan: Str, today: Today, max_guesses: Guesses) -> Document
     fails UnknownLayout {
+  spec given = Scan {
+    zone: Zone.of(scan),
+    slots: slots.of(Zone.of(scan)),
+    today,
+    guesses: max_guesses,
+  }
+
+  // Only lines of the wrong length are refused.
+  claim succeeds == (Zone.of(scan) succeeds)
+
+  // Rule 3. Each repair swaps a scanned character for a look-alike, and each value is what its
+  // field says once the listed repairs are made.
+  claim if succeeds { result.only_swaps_look_alikes(given.zone) }
+  claim if succeeds {
+    every slot in given.slots { result.has_value_in(slot, given) }
+  }
+
+  // Rules 1 and 2. A field is settled if exactly one candidate passes its checks, and only then.
+  claim if succeeds {
+    every slot in given.slots { result.has_right_verdict(slot, given) }
+  }
+
   zone = Zone.of(scan)
   found = findings.of(zone, today, max_guesses)
+  document = document_of(zone, found, today)
+  proof repairs_are_look_alikes(document, found, given)
+  prove every index, slot in given.slots {
+    document.has_value_in(slot, given) and document.has_right_verdict(slot, given)
+  } by {
+    field_is_right(document, found, given, found[index])
+  }
+
+  document
+}
+
+fn document_of(zone: Zone, found: [Finding], today: Today) -> Document {
+  proved require found.all_distinct(finding => finding.slot.field)
+  claim result.layout == zone.layout
+  claim every finding in found { result.shows(finding, today) }
+  claim are_repairs_of(result.repairs, found, zone.layout)
+
   Document {
     layout: zone.layout,
     document_code: reading_of(found, :document_code, formats.document_code),
@@ -66,14 +109,22 @@ export fn read_document(scan: Str, today: Today, max_guesses: Guesses) -> Docume
       :optional_data,
       chars => formats.optional_data(zone.layout, chars),
     ),
-    repairs: in_reading_order(found.flat_map(finding => finding.repairs(zone.layout))),
+    repairs: repairs_of(found, zone.layout),
     blind_spots: in_reading_order(
       found.flat_map(finding => finding.blind_spots(zone.layout, today))
     ),
   }
 }
 
+fn repairs_of(found: [Finding], layout: Layout) -> List<Swap> {
+  claim are_repairs_of(result, found, layout)
+
+  in_reading_order(found.flat_map(finding => finding.repairs(layout)))
+}
+
 fn in_reading_order(swaps: [Swap]) -> List<Swap> {
+  claim every each: Swap { result.has(each) == swaps.has(each) }
+
   swaps.sorted_by(each => (each.line, each.column))
 }
 

@@ -27,12 +27,12 @@ pub fn of(zone: Zone, today: Today, guesses: Guesses) -> List<Finding> {
   spec scan = Scan { zone, slots: slots.of(zone), today, guesses }
 
   claim result.map(finding => finding.slot) == scan.slots
-  claim every finding in result { finding.is_right(scan) }
+  claim scan.has_all_fields() and every finding in result { finding.is_right(scan) }
 
   all = slots.of(zone)
   searches = all.map(slot => search_alone(slot, today, guesses))
   prove identical(searches.map(search => search.slot), all)
-  prove has_all_fields(scan) and are_searched(scan, searches, false)
+  prove scan.has_all_fields() and are_searched(scan, searches, false)
   confirmed = confirm(zone, searches, today, guesses)
   found = (confirmed else searches).map(
     search => finding_from(search, zone.layout, confirmed is not none)
@@ -95,6 +95,13 @@ pub fn Finding.repairs(self, layout: Layout) -> List<Swap> {
     result.is_empty()
   }
 
+  claim every repair in result { @has_repair(layout, repair) }
+  claim every index in 0..@slot.scanned.size {
+    if @chars()[index] != @slot.scanned[index] {
+      any repair in result { repair.position(layout) == @slot.positions[index] }
+    }
+  }
+
   chars = @reading.settled() else return []
   var repairs = List<Swap>()
   for index, char in chars {
@@ -103,6 +110,27 @@ pub fn Finding.repairs(self, layout: Layout) -> List<Swap> {
 
   repairs
 }
+
+// The field's characters after any repairs.
+pub spec fn Finding.chars(self) -> [Char] {
+  claim result.size == @slot.scanned.size
+
+  if @reading.settled() is some(chars) { chars } else { @slot.scanned }
+}
+
+// Whether the swap describes one of the characters in which the reading differs from the scan.
+pub spec fn Finding.has_repair(self, layout: Layout, repair: Swap) -> Bool {
+  repair.field == @slot.field
+    and 1 <= repair.column <= layout.width
+    and repair.replacement != repair.scanned
+    and any index, at in @slot.positions {
+      at == repair.position(layout)
+        and repair.scanned == @slot.scanned[index]
+        and repair.replacement == @chars()[index]
+    }
+}
+
+pub spec fn Swap.position(self, layout: Layout) -> Int { (@line - 1) * layout.width + @column - 1 }
 
 // Lists the swaps that a checked field would pass just as well with. G and 6 count the same in
 // every check digit, and so do K and the filler.
@@ -126,6 +154,9 @@ pub fn Finding.blind_spots(self, layout: Layout, today: Today) -> List<Swap> {
 
 fn swap_at(layout: Layout, slot: Slot, index: Size, replacement: Char) -> Swap {
   require index < slot.positions.size
+  claim result.position(layout) == slot.positions[index] and 1 <= result.column <= layout.width
+  claim result.field == slot.field and result.scanned == slot.scanned[index]
+  claim result.replacement == replacement
 
   at = slot.positions[index]
   Swap {
@@ -191,7 +222,7 @@ fn search_look_alikes(slot: Slot, today: Today, guesses: Guesses) -> Search {
 fn confirm(zone: Zone, searches: [Search], today: Today, guesses: Guesses) -> List<Search>? {
   spec scan = Scan { zone, slots: searches.map(search => search.slot), today, guesses }
 
-  proved require has_all_fields(scan) and are_searched(scan, searches, false)
+  proved require scan.has_all_fields() and are_searched(scan, searches, false)
   claim if result is some(kept) {
     kept.size == searches.size and every index, search in kept {
       search.slot == searches[index].slot and is_confirmed(scan, search)

@@ -12,6 +12,14 @@ import ./slots { Field, Slot }
 // A zone that's being read, its fields, and the caller's arguments.
 pub spec data Scan { zone: Zone, slots: List<Slot>, today: Today, guesses: Guesses }
 
+pub spec fn Scan.has_all_fields(self) -> Bool {
+  (every slot in @slots { slot.is_in(@zone) })
+    and @slots.all_distinct(slot => slot.field)
+    and every field: Field {
+      @slots.any(slot => slot.field == field) == slots.has_field(@zone.layout, field)
+    }
+}
+
 // Whether the characters are a candidate for the field, and pass every check that covers it.
 pub spec fn Scan.accepts(self, slot: Slot, chars: [Char]) -> Bool {
   opaque
@@ -27,6 +35,18 @@ pub spec fn Scan.accepts_only(self, slot: Slot, chars: [Char]) -> Bool {
   @accepts(slot, chars) and every other: List<Char> {
     if @accepts(slot, other) { other == chars }
   }
+}
+
+pub spec fn Scan.accepts_several(self, slot: Slot) -> Bool {
+  any one: List<Char> {
+    any other: List<Char> {
+      one != other and @accepts(slot, one) and @accepts(slot, other)
+    }
+  }
+}
+
+pub spec fn Scan.has_own_candidate(self, slot: Slot) -> Bool {
+  any chars: List<Char> { @is_own_candidate(slot, chars) }
 }
 
 pub spec fn Scan.accepts_nothing(self, slot: Slot) -> Bool {

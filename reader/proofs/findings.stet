@@ -28,16 +28,8 @@ spec fn is_confirmed(scan: Scan, search: Search) -> Bool {
     })
 }
 
-spec fn has_all_fields(scan: Scan) -> Bool {
-  (every slot in scan.slots { slot.is_in(scan.zone) })
-    and scan.slots.all_distinct(slot => slot.field)
-    and every field: Field {
-      scan.slots.any(slot => slot.field == field) == slots.has_field(scan.zone.layout, field)
-    }
-}
-
 proof fn searches_are_complete(scan: Scan, searches: [Search], is_wide: Bool) {
-  require has_all_fields(scan), are_searched(scan, searches, is_wide)
+  require scan.has_all_fields(), are_searched(scan, searches, is_wide)
   claim composite.is_complete(scan.zone, searches)
 
   prove every search in searches {
@@ -97,7 +89,7 @@ proof fn narrowed_is_confirmed(
   kept: Search,
   is_wide: Bool,
 ) {
-  require has_all_fields(scan),
+  require scan.has_all_fields(),
     are_searched(scan, searches, is_wide),
     agree(scan, searches, is_wide)
   require is_wide == scan.needs_wide_search(), 0 <= index < searches.size

@@ -1,0 +1,130 @@
+// The words that the claims on read_document use. reader/rules.stet says what a candidate is.
+
+part of passport_lines
+
+// The zone's characters once the listed repairs are made.
+spec fn Document.corrected(self, zone: Zone) -> [Char] {
+  opaque
+
+  claim result.size == zone.chars.size
+
+  range_list(0, zone.chars.size).map(at => {
+    repair = @repairs.first_where(each => each.position(zone.layout) == at)
+    repair?.replacement else zone.chars[at]
+  })
+}
+
+// Whether each repair names a place in its field, what was scanned there, and a look-alike of that.
+spec fn Document.only_swaps_look_alikes(self, zone: Zone) -> Bool {
+  every repair in @repairs {
+    is_look_alike_swap(repair, zone)
+      and @corrected(zone).get(repair.position(zone.layout)) == repair.replacement
+  }
+}
+
+spec fn is_look_alike_swap(repair: Swap, zone: Zone) -> Bool {
+  at = repair.position(zone.layout)
+  1 <= repair.column <= zone.layout.width
+    and zone.chars.get(at) == repair.scanned
+    and slots.field_at(zone, at) == repair.field
+    and candidates.looks_like(repair.scanned, repair.replacement)
+}
+
+// Whether the field's value, if it has one, is what the corrected zone says there.
+spec fn Document.has_value_in(self, slot: Slot, scan: Scan) -> Bool {
+  @has_value(slot.field, slot.chars_in(@corrected(scan.zone)), scan.today)
+}
+
+spec fn Document.has_value(self, field: Field, chars: [Char], today: Today) -> Bool {
+  opaque
+
+  match field {
+    :document_code => if @document_code.settled() is some(code) {
+      formats.document_code(chars) == code
+    } else {
+      true
+    }
+    :issuing_state => if @issuing_state.settled() is some(code) {
+      states.parse(chars) == code
+    } else {
+      true
+    }
+    :name => if @name is :unchecked(name) { names.parse(chars) == name } else { true }
+    :number => if @number.settled() is some(number) {
+      formats.number(chars) == number
+    } else {
+      true
+    }
+    :nationality => if @nationality.settled() is some(code) {
+      states.parse(chars) == code
+    } else {
+      true
+    }
+    :birth_date => if @birth_date.settled() is some(date) {
+      formats.birth_date(chars, today) == date
+    } else {
+      true
+    }
+    :sex => if @sex.settled() is some(sex) { formats.sex(chars) == sex } else { true }
+    :expiry_date => if @expiry_date.settled() is some(date) {
+      formats.expiry_date(chars, today) == date
+    } else {
+      true
+    }
+    :optional_data => if @optional_data.settled() is some(texts) {
+      formats.optional_data(@layout, chars) == texts
+    } else {
+      true
+    }
+    :composite_digit => true
+  }
+}
+
+// Whether the document's verdict on a field is true of the field's candidates.
+spec fn Document.has_right_verdict(self, slot: Slot, scan: Scan) -> Bool {
+  opaque
+
+  chars = slot.chars_in(@corrected(scan.zone))
+  is_changed = chars != slot.scanned
+  is_checked = scan.has_check_digit(slot.field)
+  match @verdict(slot.field) {
+    some(:verified) => is_checked and not is_changed and scan.accepts_only(slot, chars)
+    some(:repaired) => is_checked and is_changed and scan.accepts_only(slot, chars)
+    some(:unchecked) => not is_checked and scan.accepts_only(slot, chars)
+    some(:ambiguous) => not is_changed and scan.accepts_several(slot)
+    some(:unconfirmed) =>
+      not is_changed and scan.accepts_nothing(slot) and scan.has_own_candidate(slot)
+    some(:unreadable) =>
+      not is_changed and scan.accepts_nothing(slot) and not scan.has_own_candidate(slot)
+    none => not is_changed or scan.accepts_only(slot, chars)
+  }
+}
+
+spec type Verdict = verified | repaired | unchecked | ambiguous | unconfirmed | unreadable
+
+// The composite digit has none, though it can have a repair.
+spec fn Document.verdict(self, field: Field) -> Verdict? {
+  match field {
+    :document_code => verdict_of(@document_code)
+    :issuing_state => verdict_of(@issuing_state)
+    :name => if @name is :unchecked(_) { Verdict.unchecked } else { Verdict.unreadable }
+    :number => verdict_of(@number)
+    :nationality => verdict_of(@nationality)
+    :birth_date => verdict_of(@birth_date)
+    :sex => verdict_of(@sex)
+    :expiry_date => verdict_of(@expiry_date)
+    :optional_data => verdict_of(@optional_data)
+    :composite_digit => none
+  }
+}
+
+spec fn verdict_of<T>(reading: Reading<T>) -> Verdict {
+  match reading {
+    :verified(_) => :verified
+    :repaired(_) => :repaired
+    :unchecked(_) => :unchecked
+    :ambiguous(_) => :ambiguous
+    :unconfirmed(_) => :unconfirmed
+    :unreadable(_) => :unreadable
+  }
+}
