@@ -100,6 +100,46 @@ spec fn Document.has_right_verdict(self, slot: Slot, scan: Scan) -> Bool {
   }
 }
 
+spec fn Document.is_checked(self, field: Field) -> Bool {
+  @verdict(field) is some(:verified | :repaired)
+}
+
+spec fn Document.has_all_checked(self) -> Bool {
+  @is_checked(:number)
+    and @is_checked(:birth_date)
+    and @is_checked(:expiry_date)
+    and @is_checked(:optional_data)
+}
+
+// Whether a field that's verified or repaired ends in its check digit, if it has one of its own. A
+// long number's leaves out the mark, and a blank personal number needs none.
+spec fn Document.passes_own_digit(self, slot: Slot, zone: Zone) -> Bool {
+  opaque
+
+  chars = slot.chars_in(@corrected(zone))
+  not @is_checked(slot.field) or match slot.field {
+    :number =>
+      check_digit.ends_in_its_digit(if chars.size <= 10 { chars } else { chars[..9] + chars[10..] })
+    :birth_date | :expiry_date => check_digit.ends_in_its_digit(chars)
+    :optional_data => zone.layout != :td3
+      or check_digit.ends_in_its_digit(chars)
+      or every char in chars { char == '<' }
+    else => false
+  }
+}
+
+// Whether a name keeps its letters, and is marked exactly when it reaches the end of its field.
+spec fn Document.has_right_name(self, slot: Slot, zone: Zone) -> Bool {
+  opaque
+
+  chars = slot.chars_in(@corrected(zone))
+  names.is_mended(chars, slot.scanned) and match @name {
+    :unchecked(name) => name.may_be_cut_short == (chars.last() != '<')
+      and (name.may_be_cut_short or slot.scanned.last() is some('<' | 'K'))
+    :unreadable(_) => true
+  }
+}
+
 spec type Verdict = verified | repaired | unchecked | ambiguous | unconfirmed | unreadable
 
 // The composite digit has none, though it can have a repair.

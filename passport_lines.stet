@@ -6,6 +6,7 @@ part claims, proofs/document
 
 import time { Date }
 import ./reader/candidates { Guesses }
+import ./reader/check_digit
 import ./reader/composite
 import ./reader/dates { BirthDate, Today }
 import ./reader/findings { Finding, Swap }
@@ -75,6 +76,23 @@ export fn read_document(scan: Str, today: Today, max_guesses: Guesses) -> Docume
     every slot in given.slots { result.has_right_verdict(slot, given) }
   }
 
+  // However the search works, a value that's called verified or repaired adds up once the repairs
+  // are made. If all four of those fields are, so does the composite digit.
+  claim if succeeds {
+    every slot in given.slots { result.passes_own_digit(slot, given.zone) }
+  }
+
+  claim if succeeds and result.has_all_checked() {
+    composite.passes(result.layout, result.corrected(given.zone))
+  }
+
+  // Rules 4 and 5. NameReading has no case for verified, and mending never hides a full field.
+  claim if succeeds {
+    every slot in given.slots {
+      if slot.field == :name { result.has_right_name(slot, given.zone) }
+    }
+  }
+
   zone = Zone.of(scan)
   found = findings.of(zone, today, max_guesses)
   document = document_of(zone, found, today)
@@ -85,6 +103,15 @@ export fn read_document(scan: Str, today: Today, max_guesses: Guesses) -> Docume
     field_is_right(document, found, given, found[index])
   }
 
+  prove every index, slot in given.slots {
+    document.passes_own_digit(slot, zone)
+      and (slot.field != :name or document.has_right_name(slot, zone))
+  } by {
+    own_digit_passes(document, given, slot)
+    if slot.field == :name { name_is_right(document, found, given, found[index]) }
+  }
+
+  proof if document.has_all_checked() { composite_digit_passes(document, found, given) }
   document
 }
 

@@ -53,6 +53,19 @@ proof fn accepted_is_a_candidate(scan: Scan, slot: Slot, chars: List<Char>) {
   }
 }
 
+proof fn accepted_has_only_look_alikes(scan: Scan, slot: Slot, chars: List<Char>) {
+  require scan.slots.has(slot), scan.accepts(slot, chars)
+  claim formats.passes(slot.format, chars, scan.today)
+  claim candidates.has_only_look_alikes(chars, slot.scanned)
+  claim if slot.format == :name { names.is_mended(chars, slot.scanned) }
+
+  accepted_is_a_candidate(scan, slot, chars)
+  unfold names.is_mended(chars, slot.scanned)
+  unfold rules.is_candidate(chars, slot, scan.today, scan.guesses, false)
+  unfold rules.is_candidate(chars, slot, scan.today, scan.guesses, true)
+  prove chars == slot.scanned or rules.is_allowed(chars, slot, scan.guesses)
+}
+
 proof fn finding_has_only_look_alikes(scan: Scan, finding: Finding) {
   require scan.slots.has(finding.slot), finding.is_right(scan)
   claim candidates.has_only_look_alikes(finding.chars(), finding.slot.scanned)
@@ -61,10 +74,7 @@ proof fn finding_has_only_look_alikes(scan: Scan, finding: Finding) {
   unfold finding.is_right(scan)
   unfold names.is_mended(finding.chars(), finding.slot.scanned)
   if finding.reading.settled() is some(chars) {
-    accepted_is_a_candidate(scan, finding.slot, chars)
-    unfold rules.is_candidate(chars, finding.slot, scan.today, scan.guesses, false)
-    unfold rules.is_candidate(chars, finding.slot, scan.today, scan.guesses, true)
-    prove chars == finding.slot.scanned or rules.is_allowed(chars, finding.slot, scan.guesses)
+    accepted_has_only_look_alikes(scan, finding.slot, chars)
   }
 }
 
@@ -161,6 +171,133 @@ proof fn field_is_right(document: Document, found: [Finding], scan: Scan, findin
       unfold scan.accepts(slot, all[1])
       unfold rules.is_candidate(all[0], slot, scan.today, scan.guesses, false)
       unfold rules.is_candidate(all[1], slot, scan.today, scan.guesses, false)
+    }
+  }
+}
+
+proof fn own_digit_passes(document: Document, scan: Scan, slot: Slot) {
+  require scan.slots.has(slot), slot.is_in(scan.zone), document.has_right_verdict(slot, scan)
+  claim document.passes_own_digit(slot, scan.zone)
+
+  chars = slot.chars_in(document.corrected(scan.zone))
+  unfold document.has_right_verdict(slot, scan)
+  unfold document.passes_own_digit(slot, scan.zone)
+  unfold slot.is_in(scan.zone)
+  if document.is_checked(slot.field) { accepted_has_only_look_alikes(scan, slot, chars) }
+}
+
+proof fn name_is_right(document: Document, found: [Finding], scan: Scan, finding: Finding) {
+  require are_right(found, scan), found.has(finding), scan.slots.has(finding.slot)
+  require finding.slot.field == :name, document.shows(finding, scan.today)
+  require are_repairs_of(document.repairs, found, scan.zone.layout)
+  claim document.has_right_name(finding.slot, scan.zone)
+
+  corrected_has_the_finding(document, found, scan, finding)
+  finding_has_only_look_alikes(scan, finding)
+  unfold finding.slot.is_in(scan.zone)
+  unfold document.has_value(:name, finding.chars(), scan.today)
+  unfold document.has_right_name(finding.slot, scan.zone)
+}
+
+// A digit's look-alikes are all letters, so the composite digit has at most one candidate.
+proof fn digit_has_one_candidate(scan: Scan, slot: Slot, one: List<Char>, other: List<Char>) {
+  require slot.is_in(scan.zone), slot.field == :composite_digit, scan.slots.has(slot)
+  require scan.accepts(slot, one), scan.accepts(slot, other)
+  claim one == other
+
+  unfold slot.is_in(scan.zone)
+  accepted_has_only_look_alikes(scan, slot, one)
+  accepted_has_only_look_alikes(scan, slot, other)
+  prove one is ['0'..='9'] and other is ['0'..='9']
+  prove one[0] == other[0]
+}
+
+proof fn covered_field_is_corrected(
+  document: Document,
+  found: [Finding],
+  scan: Scan,
+  finding: Finding,
+  whole: List<Char>,
+) {
+  require are_right(found, scan), found.has(finding), scan.slots.has(finding.slot)
+  require document.shows(finding, scan.today), document.has_all_checked()
+  require are_repairs_of(document.repairs, found, scan.zone.layout)
+  require composite.covers(scan.zone.layout, finding.slot.field)
+  require scan.is_combination(whole, scan.needs_wide_search())
+  claim finding.slot.chars_in(document.corrected(scan.zone)) == finding.slot.chars_in(whole)
+
+  slot = finding.slot
+  corrected_has_the_finding(document, found, scan, finding)
+  prove scan.accepts(slot, slot.chars_in(whole)) by {
+    unfold scan.accepts(slot, slot.chars_in(whole))
+  }
+
+  unfold finding.is_right(scan)
+  if slot.field == :composite_digit {
+    if finding.reading is :ambiguous(all) { digit_has_one_candidate(scan, slot, all[0], all[1]) }
+  }
+}
+
+proof fn combination_is_corrected(
+  document: Document,
+  found: [Finding],
+  scan: Scan,
+  whole: List<Char>,
+) {
+  require are_right(found, scan), scan.has_all_fields()
+  require found.map(finding => finding.slot) == scan.slots
+  require every finding in found { document.shows(finding, scan.today) }
+  require document.has_all_checked(), are_repairs_of(document.repairs, found, scan.zone.layout)
+  require scan.is_combination(whole, scan.needs_wide_search())
+  claim composite.passes(scan.zone.layout, document.corrected(scan.zone))
+
+  (zone, corrected) = (scan.zone, document.corrected(scan.zone))
+  prove every index, slot in scan.slots {
+    if composite.covers(zone.layout, slot.field) {
+      slot.chars_in(corrected) == slot.chars_in(whole)
+    }
+  } by {
+    covered_field_is_corrected(document, found, scan, found[index], whole)
+  }
+
+  unfold scan.is_combination(whole, scan.needs_wide_search())
+  unfold composite.passes(zone.layout, whole)
+  prove every at in 0..zone.chars.size {
+    if composite.covers(zone.layout, slots.field_at(zone, at)) { corrected[at] == whole[at] }
+  } by {
+    prove scan.slots.any(slot => slot.field == slots.field_at(zone, at))
+    if scan.slots.first_where(slot => slot.field == slots.field_at(zone, at)) is some(slot) {
+      unfold slot.is_in(zone)
+      prove slot.positions.has(at)
+      if slot.positions.find(at) is some(index) {
+        prove slot.chars_in(corrected)[index] == slot.chars_in(whole)[index]
+      }
+    }
+  }
+
+  composite.only_covered_fields_count(zone, whole, corrected)
+}
+
+proof fn composite_digit_passes(document: Document, found: [Finding], scan: Scan) {
+  require are_right(found, scan), scan.has_all_fields()
+  require found.map(finding => finding.slot) == scan.slots
+  require every finding in found { document.shows(finding, scan.today) }
+  require document.has_all_checked(), are_repairs_of(document.repairs, found, scan.zone.layout)
+  claim composite.passes(scan.zone.layout, document.corrected(scan.zone))
+
+  prove scan.slots.any(slot => slot.field == :optional_data)
+
+  if scan.slots.find_where(slot => slot.field == :optional_data) is some(index) {
+    finding = found[index]
+    unfold finding.is_right(scan)
+    unfold scan.accepts(finding.slot, finding.chars())
+    prove any whole: List<Char> { scan.is_combination(whole, scan.needs_wide_search()) }
+    prove every whole: List<Char> {
+      if scan.is_combination(whole, scan.needs_wide_search()) {
+        composite.passes(scan.zone.layout, document.corrected(scan.zone))
+      }
+    } by {
+      combination_is_corrected(document, found, scan, whole)
     }
   }
 }

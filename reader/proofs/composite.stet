@@ -546,3 +546,26 @@ proof fn the_right_ones_are_kept(
 
   unfold is_narrowed(kept, search, zone, searches)
 }
+
+pub proof fn only_covered_fields_count(zone: Zone, whole: [Char], other: [Char]) {
+  require whole.size == zone.chars.size, other.size == whole.size
+  require every at in 0..whole.size {
+    if covers(zone.layout, slots.field_at(zone, at)) { other[at] == whole[at] }
+  }
+
+  claim passes(zone.layout, other) == passes(zone.layout, whole)
+
+  positions = covered_positions(zone.layout)
+  if zone.layout.has_composite_digit {
+    prove every at in positions { other.get(at) == whole.get(at) } by {
+      covered_positions_follow_fields(zone, at)
+    }
+
+    prove chars_at(other, positions) == chars_at(whole, positions)
+    passes_by_position(zone.layout, positions, whole)
+    passes_by_position(zone.layout, positions, other)
+  } else {
+    unfold passes(zone.layout, whole)
+    unfold passes(zone.layout, other)
+  }
+}
