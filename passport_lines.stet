@@ -93,8 +93,13 @@ export fn read_document(scan: Str, today: Today, max_guesses: Guesses) -> Docume
     }
   }
 
+  // Rule 6. The one recursion goes a level deeper for each character of a field.
+  claim never panics except ["deep recursion"]
+  claim terminates
+
   zone = Zone.of(scan)
   found = findings.of(zone, today, max_guesses)
+  proof findings_can_be_shown(found, given)
   document = document_of(zone, found, today)
   proof repairs_are_look_alikes(document, found, given)
   prove every index, slot in given.slots {
@@ -117,6 +122,8 @@ export fn read_document(scan: Str, today: Today, max_guesses: Guesses) -> Docume
 
 fn document_of(zone: Zone, found: [Finding], today: Today) -> Document {
   proved require found.all_distinct(finding => finding.slot.field)
+  proved require can_be_shown(found, zone.layout, today)
+  claim never panics
   claim result.layout == zone.layout
   claim every finding in found { result.shows(finding, today) }
   claim are_repairs_of(result.repairs, found, zone.layout)
@@ -156,13 +163,23 @@ fn in_reading_order(swaps: [Swap]) -> List<Swap> {
 }
 
 fn name_of(found: [Finding]) -> NameReading {
+  proved require can_parse(found, :name, names.parse)
+
   reading = reading_of(found, :name, names.parse)
   if reading.settled() is some(name) { return :unchecked(name) }
   :unreadable(Text.from_chars(finding_of(found, :name).slot.scanned))
 }
 
 fn reading_of<T>(found: [Finding], field: Field, parse: fn([Char]) -> T?) -> Reading<T> {
+  proved require can_parse(found, field, parse)
+  claim never panics
+
   reading = finding_of(found, field).reading
+  prove if reading.settled() is some(chars) { reading.mentions(chars) and parse(chars) is not none }
+  prove if reading is :ambiguous(all) | :unconfirmed(all) {
+    every chars in all { reading.mentions(chars) and parse(chars) is not none }
+  }
+
   reading.map(chars => parse(chars) else panic("a reading has passed its field's checks"))
 }
 

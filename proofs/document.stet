@@ -301,3 +301,73 @@ proof fn composite_digit_passes(document: Document, found: [Finding], scan: Scan
     }
   }
 }
+
+// Whether there's a finding for every field, and each of its candidates can be decoded.
+spec fn can_be_shown(found: [Finding], layout: Layout, today: Today) -> Bool {
+  (every field: Field {
+    field == :composite_digit or any finding in found { finding.slot.field == field }
+  })
+    and every finding in found {
+      every chars: List<Char> {
+        if finding.reading.mentions(chars) { can_decode(finding.slot.field, chars, layout, today) }
+      }
+    }
+}
+
+spec fn can_parse<T>(found: [Finding], field: Field, parse: fn([Char]) -> T?) -> Bool {
+  (any finding in found { finding.slot.field == field }) and every finding in found {
+    every chars: List<Char> {
+      if finding.slot.field == field and finding.reading.mentions(chars) {
+        parse(chars) is not none
+      }
+    }
+  }
+}
+
+spec fn can_decode(field: Field, chars: [Char], layout: Layout, today: Today) -> Bool {
+  match field {
+    :document_code => formats.document_code(chars) is not none
+    :issuing_state | :nationality => states.parse(chars) is not none
+    :name => names.parse(chars) is not none
+    :number => formats.number(chars) is not none
+    :birth_date => formats.birth_date(chars, today) is not none
+    :sex => formats.sex(chars) is not none
+    :expiry_date => formats.expiry_date(chars, today) is not none
+    :optional_data => formats.optional_data(layout, chars) is not none
+    :composite_digit => true
+  }
+}
+
+proof fn mentioned_can_be_decoded(scan: Scan, finding: Finding, chars: List<Char>) {
+  require scan.slots.has(finding.slot), finding.slot.is_in(scan.zone), finding.is_right(scan)
+  require finding.reading.mentions(chars)
+  claim can_decode(finding.slot.field, chars, scan.zone.layout, scan.today)
+
+  slot = finding.slot
+  unfold finding.is_right(scan)
+  unfold slot.is_in(scan.zone)
+  if finding.reading is :unconfirmed(_) {
+    unfold rules.is_candidate(chars, slot, scan.today, scan.guesses, false)
+  } else {
+    accepted_has_only_look_alikes(scan, slot, chars)
+  }
+
+  prove formats.passes(slot.format, chars, scan.today) and chars.size == slot.scanned.size
+}
+
+proof fn findings_can_be_shown(found: [Finding], scan: Scan) {
+  require are_right(found, scan), scan.has_all_fields()
+  require found.map(finding => finding.slot) == scan.slots
+  claim can_be_shown(found, scan.zone.layout, scan.today)
+
+  prove every index, slot in scan.slots { found[index].slot.field == slot.field }
+  prove every finding in found {
+    every chars: List<Char> {
+      if finding.reading.mentions(chars) {
+        can_decode(finding.slot.field, chars, scan.zone.layout, scan.today)
+      }
+    }
+  } by {
+    mentioned_can_be_decoded(scan, finding, chars)
+  }
+}

@@ -3,6 +3,9 @@
 // One check digit can seldom choose among the candidates of two guesses, and so not among more.
 pub type Guesses = Int where 0 <= it <= 2
 
+// The longest field that's searched is a card's optional data.
+pub const max_size = 26
+
 // Which characters a position can hold.
 pub type Kind = digit | digit_or_filler | letter_or_filler | filler | anything
 
@@ -44,7 +47,7 @@ claim every scanned: Char {
 // Lists every way to fill the positions with their scanned characters or look-alikes of them, so
 // that each fits its kind. A swap uses up a guess unless it's the only way to fill its position.
 pub fn allowed(scanned: [Char], kinds: [Kind], guesses: Guesses) -> List<List<Char>> {
-  require kinds.size == scanned.size
+  require kinds.size == scanned.size and scanned.size <= max_size
   decreases scanned.size
 
   claim every chars in result { chars.size == scanned.size }
@@ -54,6 +57,7 @@ pub fn allowed(scanned: [Char], kinds: [Kind], guesses: Guesses) -> List<List<Ch
   }
 
   claim result.all_distinct(chars => chars)
+  claim result.size <= most(scanned.size, guesses) <= 3004
 
   if scanned.is_empty() { return [[]] }
   last = scanned.size - 1
@@ -65,6 +69,13 @@ pub fn allowed(scanned: [Char], kinds: [Kind], guesses: Guesses) -> List<List<Ch
         found.has(chars)
       }
     }
+
+    invariant found.size
+      <= if index > 0 and (choices[0] == scanned[last] or choices.size == 1) {
+        most(last, guesses) + (index - 1) * most(last, guesses - 1)
+      } else {
+        index * most(last, guesses - 1)
+      }
 
     invariant found.all_distinct(chars => chars)
     invariant every chars in found {
@@ -88,6 +99,7 @@ fn each_with(starts: [List<Char>], ending: Char) -> List<List<Char>> {
     if chars.last() == ending and starts.has(chars[..chars.size - 1]) { result.has(chars) }
   }
 
+  claim result.size == starts.size
   claim if starts.all_distinct(start => start) { result.all_distinct(chars => chars) }
 
   starts.map(start => start + [ending])
@@ -100,9 +112,24 @@ pub fn choices_for(scanned: Char, kind: Kind) -> List<Char> {
     is_guess(char, scanned, kind) == (char != scanned and result.size > 1)
   }
 
-  claim result.size <= 4 and result.all_distinct(char => char)
+  claim result.all_distinct(char => char)
+  claim result.size <= if result.first() == scanned { 4 } else { 3 }
+  claim every index in 1..result.size { result[index] != scanned }
 
   ([scanned].list() + look_alikes(scanned)).filter(char => fits(kind, char))
+}
+
+// A limit on a field's candidates, since a guess has at most three choices at each position.
+spec fn most(size: Int, guesses: Int) -> Int {
+  decreases size
+  claim result >= 0
+  claim if size >= 0 and guesses == 0 { result == 1 }
+  claim if size >= 0 and guesses == 1 { result == 1 + 3 * size }
+  claim if size >= 0 and guesses == 2 { 2 * result == 2 + 6 * size + 9 * size * (size - 1) }
+
+  if guesses < 0 { return 0 }
+  if size <= 0 { return 1 }
+  most(size - 1, guesses) + 3 * most(size - 1, guesses - 1)
 }
 
 // Whether a field that was scanned like this may be read as chars.

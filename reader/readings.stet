@@ -23,6 +23,15 @@ pub fn Reading.settled(self) -> read T? {
   }
 }
 
+// Whether this is the value, or one of those that are listed.
+pub spec fn Reading.mentions<T: Equal>(self, value: T) -> Bool {
+  match self {
+    :verified(only) | :repaired(only) | :unchecked(only) => only == value
+    :ambiguous(values) | :unconfirmed(values) => values.has(value)
+    :unreadable(_) => false
+  }
+}
+
 pub fn Reading.map<T, U>(self, convert: fn(T) -> U) -> Reading<U> {
   match self {
     :verified(value) => :verified(convert(value))

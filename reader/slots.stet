@@ -31,7 +31,7 @@ pub table Format  | has_check_digit: Bool {
 
 // A field's positions include its own check digit, which comes last.
 pub data Slot { field: Field, format: Format, positions: List<Size>, scanned: List<Char> }
-  where scanned.size == positions.size
+  where scanned.size == positions.size and (format == :name or scanned.size <= candidates.max_size)
 
 // The length of the number's field, without its check digit.
 pub const number_width = 9
@@ -110,6 +110,8 @@ fn number_and_optional_data(
   more_optional: [Size],
 ) -> List<Slot> {
   require start + number_width < zone.chars.size
+    and optional.size <= 15
+    and more_optional.size <= 11
   require is_inside(zone, optional) and is_inside(zone, more_optional)
   proved require match zone.layout {
     :td1 => start == 5 and is_span(optional, 15, 30) and is_span(more_optional, 48, 59)
@@ -145,6 +147,7 @@ fn number_and_optional_data(
 
 fn slot(zone: Zone, field: Field, format: Format, positions: [Size]) -> Slot {
   require is_inside(zone, positions)
+  require format == :name or positions.size <= candidates.max_size
   proved require is_placed(zone, field, positions) and format == format_of(zone, field)
   claim result.is_in(zone) and result.field == field
 
@@ -184,12 +187,14 @@ pub spec fn Slot.is_in(self, zone: Zone) -> Bool {
     and @scanned == @chars_in(zone.chars)
 }
 
-// Whether these are all of the field's positions, in order.
+// Whether these are all of the field's positions, in order. A long number never takes a card's
+// second place for optional data.
 pub spec fn is_placed(zone: Zone, field: Field, positions: [Size]) -> Bool {
   (every at in positions { at < zone.chars.size and field_at(zone, at) == field })
     and (every at in 0..zone.chars.size {
       if field_at(zone, at) == field { positions.has(at) }
     })
+    and (zone.layout != :td1 or field != :optional_data or positions.size >= 11)
     and every later in 0..positions.size {
       every earlier in 0..later { positions[earlier] < positions[later] }
     }
