@@ -61,8 +61,9 @@ export fn read_document(scan: Str, today: Today, max_guesses: Guesses) -> Docume
     guesses: max_guesses,
   }
 
-  // Only lines of the wrong length are refused.
+  // Any scan that has a layout is read. Telling which one it has is only tested.
   claim succeeds == (Zone.of(scan) succeeds)
+  claim if succeeds { result.layout == given.zone.layout }
 
   // Rule 3. Each repair swaps a scanned character for a look-alike, and each value is what its
   // field says once the listed repairs are made.
@@ -83,7 +84,7 @@ export fn read_document(scan: Str, today: Today, max_guesses: Guesses) -> Docume
   }
 
   claim if succeeds and result.has_all_checked() {
-    composite.passes(result.layout, result.corrected(given.zone))
+    composite.passes(given.zone.layout, result.corrected(given.zone))
   }
 
   // Rules 4 and 5. NameReading has no case for verified, and mending never hides a full field.
@@ -101,22 +102,7 @@ export fn read_document(scan: Str, today: Today, max_guesses: Guesses) -> Docume
   found = findings.of(zone, today, max_guesses)
   proof findings_can_be_shown(found, given)
   document = document_of(zone, found, today)
-  proof repairs_are_look_alikes(document, found, given)
-  prove every index, slot in given.slots {
-    document.has_value_in(slot, given) and document.has_right_verdict(slot, given)
-  } by {
-    field_is_right(document, found, given, found[index])
-  }
-
-  prove every index, slot in given.slots {
-    document.passes_own_digit(slot, zone)
-      and (slot.field != :name or document.has_right_name(slot, zone))
-  } by {
-    own_digit_passes(document, given, slot)
-    if slot.field == :name { name_is_right(document, found, given, found[index]) }
-  }
-
-  proof if document.has_all_checked() { composite_digit_passes(document, found, given) }
+  proof document_is_right(document, found, given)
   document
 }
 

@@ -31,6 +31,31 @@ spec fn are_right(found: [Finding], scan: Scan) -> Bool {
     and every finding in found { finding.slot.is_in(scan.zone) and finding.is_right(scan) }
 }
 
+proof fn document_is_right(document: Document, found: [Finding], scan: Scan) {
+  require are_right(found, scan), scan.has_all_fields()
+  require found.map(finding => finding.slot) == scan.slots
+  require every finding in found { document.shows(finding, scan.today) }
+  require are_repairs_of(document.repairs, found, scan.zone.layout)
+  claim document.only_swaps_look_alikes(scan.zone)
+  claim every index, slot in scan.slots {
+    document.has_value_in(slot, scan)
+      and document.has_right_verdict(slot, scan)
+      and document.passes_own_digit(slot, scan.zone)
+      and (slot.field != :name or document.has_right_name(slot, scan.zone))
+  } by {
+    field_is_right(document, found, scan, found[index])
+    own_digit_passes(document, scan, slot)
+    if slot.field == :name { name_is_right(document, found, scan, found[index]) }
+  }
+
+  claim if document.has_all_checked() {
+    composite.passes(scan.zone.layout, document.corrected(scan.zone))
+  }
+
+  repairs_are_look_alikes(document, found, scan)
+  if document.has_all_checked() { composite_digit_passes(document, found, scan) }
+}
+
 proof fn accepted_is_a_candidate(scan: Scan, slot: Slot, chars: List<Char>) {
   require scan.slots.has(slot), scan.accepts(slot, chars)
   claim rules.is_candidate(chars, slot, scan.today, scan.guesses, false)
