@@ -56,51 +56,17 @@ proof fn document_is_right(document: Document, found: [Finding], scan: Scan) {
   if document.has_all_checked() { composite_digit_passes(document, found, scan) }
 }
 
-proof fn accepted_is_a_candidate(scan: Scan, slot: Slot, chars: List<Char>) {
-  require scan.slots.has(slot), scan.accepts(slot, chars)
-  claim rules.is_candidate(chars, slot, scan.today, scan.guesses, false)
-    or rules.is_candidate(chars, slot, scan.today, scan.guesses, true)
-
-  unfold scan.accepts(slot, chars)
-  prove every whole: List<Char> {
-    if composite.covers(scan.zone.layout, slot.field)
-        and scan.is_combination(whole, scan.needs_wide_search()) {
-      rules.is_candidate(
-        slot.chars_in(whole),
-        slot,
-        scan.today,
-        scan.guesses,
-        scan.needs_wide_search(),
-      )
-    }
-  } by {
-    unfold scan.is_combination(whole, scan.needs_wide_search())
-  }
-}
-
 proof fn accepted_has_only_look_alikes(scan: Scan, slot: Slot, chars: List<Char>) {
   require scan.slots.has(slot), scan.accepts(slot, chars)
   claim formats.passes(slot.format, chars, scan.today)
   claim candidates.has_only_look_alikes(chars, slot.scanned)
   claim if slot.format == :name { names.is_mended(chars, slot.scanned) }
-
-  accepted_is_a_candidate(scan, slot, chars)
-  unfold names.is_mended(chars, slot.scanned)
-  unfold rules.is_candidate(chars, slot, scan.today, scan.guesses, false)
-  unfold rules.is_candidate(chars, slot, scan.today, scan.guesses, true)
-  prove chars == slot.scanned or rules.is_allowed(chars, slot, scan.guesses)
 }
 
 proof fn finding_has_only_look_alikes(scan: Scan, finding: Finding) {
   require scan.slots.has(finding.slot), finding.is_right(scan)
   claim candidates.has_only_look_alikes(finding.chars(), finding.slot.scanned)
   claim if finding.slot.format == :name { names.is_mended(finding.chars(), finding.slot.scanned) }
-
-  unfold finding.is_right(scan)
-  unfold names.is_mended(finding.chars(), finding.slot.scanned)
-  if finding.reading.settled() is some(chars) {
-    accepted_has_only_look_alikes(scan, finding.slot, chars)
-  }
 }
 
 // No two fields share a position, so a repair there is this field's.
@@ -117,11 +83,6 @@ proof fn repair_is_its_fields(
   require other.has_repair(scan.zone.layout, repair)
   require repair.position(scan.zone.layout) == finding.slot.positions[index]
   claim repair.replacement == finding.chars()[index]
-
-  unfold finding.slot.is_in(scan.zone)
-  unfold other.slot.is_in(scan.zone)
-  prove other.slot.field == finding.slot.field
-  prove other == finding
 }
 
 proof fn corrected_has_the_finding(
@@ -135,14 +96,10 @@ proof fn corrected_has_the_finding(
   claim finding.slot.chars_in(document.corrected(scan.zone)) == finding.chars()
 
   layout = scan.zone.layout
-  unfold finding.slot.is_in(scan.zone)
-  prove lists_changes(document.repairs, finding, layout)
   prove every index, at in finding.slot.positions {
     document.corrected(scan.zone)[at] == finding.chars()[index]
   } by {
-    unfold document.corrected(scan.zone)
     if document.repairs.first_where(each => each.position(layout) == at) is some(repair) {
-      prove any other in found { other.has_repair(layout, repair) }
       if found.first_where(each => each.has_repair(layout, repair)) is some(other) {
         repair_is_its_fields(found, scan, finding, index, other, repair)
       }
@@ -160,7 +117,6 @@ proof fn repairs_are_look_alikes(document: Document, found: [Finding], scan: Sca
     is_look_alike_swap(repair, zone)
       and document.corrected(zone).get(repair.position(layout)) == repair.replacement
   } by {
-    prove any finding in found { finding.has_repair(layout, repair) }
     if found.first_where(each => each.has_repair(layout, repair)) is some(finding) {
       finding_has_only_look_alikes(scan, finding)
       corrected_has_the_finding(document, found, scan, finding)
@@ -178,26 +134,11 @@ proof fn field_is_right(document: Document, found: [Finding], scan: Scan, findin
   slot = finding.slot
   corrected_has_the_finding(document, found, scan, finding)
   unfold finding.is_right(scan)
-  unfold document.has_right_verdict(slot, scan)
   if finding.reading is :ambiguous(all) {
     prove scan.accepts(slot, all[0]) and scan.accepts(slot, all[1])
-    prove scan.accepts_several(slot)
   }
 
-  if finding.reading is :unconfirmed(all) {
-    prove scan.is_own_candidate(slot, all[0])
-    unfold scan.accepts(slot, all[0])
-  }
-
-  if slot.field == :name {
-    if finding.reading is :ambiguous(all) {
-      unfold slot.is_in(scan.zone)
-      unfold scan.accepts(slot, all[0])
-      unfold scan.accepts(slot, all[1])
-      unfold rules.is_candidate(all[0], slot, scan.today, scan.guesses, false)
-      unfold rules.is_candidate(all[1], slot, scan.today, scan.guesses, false)
-    }
-  }
+  if finding.reading is :unconfirmed(all) { prove scan.is_own_candidate(slot, all[0]) }
 }
 
 proof fn own_digit_passes(document: Document, scan: Scan, slot: Slot) {
@@ -205,9 +146,6 @@ proof fn own_digit_passes(document: Document, scan: Scan, slot: Slot) {
   claim document.passes_own_digit(slot, scan.zone)
 
   chars = slot.chars_in(document.corrected(scan.zone))
-  unfold document.has_right_verdict(slot, scan)
-  unfold document.passes_own_digit(slot, scan.zone)
-  unfold slot.is_in(scan.zone)
   if document.is_checked(slot.field) { accepted_has_only_look_alikes(scan, slot, chars) }
 }
 
@@ -230,11 +168,8 @@ proof fn digit_has_one_candidate(scan: Scan, slot: Slot, one: List<Char>, other:
   require scan.accepts(slot, one), scan.accepts(slot, other)
   claim one == other
 
-  unfold slot.is_in(scan.zone)
   accepted_has_only_look_alikes(scan, slot, one)
   accepted_has_only_look_alikes(scan, slot, other)
-  prove one is ['0'..='9'] and other is ['0'..='9']
-  prove one[0] == other[0]
 }
 
 proof fn covered_field_is_corrected(
@@ -253,9 +188,7 @@ proof fn covered_field_is_corrected(
 
   slot = finding.slot
   corrected_has_the_finding(document, found, scan, finding)
-  prove scan.accepts(slot, slot.chars_in(whole)) by {
-    unfold scan.accepts(slot, slot.chars_in(whole))
-  }
+  prove scan.accepts(slot, slot.chars_in(whole))
 
   unfold finding.is_right(scan)
   if slot.field == :composite_digit {
@@ -285,12 +218,9 @@ proof fn combination_is_corrected(
     covered_field_is_corrected(document, found, scan, found[index], whole)
   }
 
-  unfold scan.is_combination(whole, scan.needs_wide_search())
-  unfold composite.passes(zone.layout, whole)
   prove every at in 0..zone.chars.size {
     if composite.covers(zone.layout, slots.field_at(zone, at)) { corrected[at] == whole[at] }
   } by {
-    prove scan.slots.any(slot => slot.field == slots.field_at(zone, at))
     if scan.slots.first_where(slot => slot.field == slots.field_at(zone, at)) is some(slot) {
       unfold slot.is_in(zone)
       prove slot.positions.has(at)
@@ -310,13 +240,9 @@ proof fn composite_digit_passes(document: Document, found: [Finding], scan: Scan
   require document.has_all_checked(), are_repairs_of(document.repairs, found, scan.zone.layout)
   claim composite.passes(scan.zone.layout, document.corrected(scan.zone))
 
-  prove scan.slots.any(slot => slot.field == :optional_data)
-
   if scan.slots.find_where(slot => slot.field == :optional_data) is some(index) {
     finding = found[index]
     unfold finding.is_right(scan)
-    unfold scan.accepts(finding.slot, finding.chars())
-    prove any whole: List<Char> { scan.is_combination(whole, scan.needs_wide_search()) }
     prove every whole: List<Char> {
       if scan.is_combination(whole, scan.needs_wide_search()) {
         composite.passes(scan.zone.layout, document.corrected(scan.zone))
@@ -369,15 +295,7 @@ proof fn mentioned_can_be_decoded(scan: Scan, finding: Finding, chars: List<Char
   claim can_decode(finding.slot.field, chars, scan.zone.layout, scan.today)
 
   slot = finding.slot
-  unfold finding.is_right(scan)
-  unfold slot.is_in(scan.zone)
-  if finding.reading is :unconfirmed(_) {
-    unfold rules.is_candidate(chars, slot, scan.today, scan.guesses, false)
-  } else {
-    accepted_has_only_look_alikes(scan, slot, chars)
-  }
-
-  prove formats.passes(slot.format, chars, scan.today) and chars.size == slot.scanned.size
+  if finding.reading is not :unconfirmed(_) { accepted_has_only_look_alikes(scan, slot, chars) }
 }
 
 proof fn findings_can_be_shown(found: [Finding], scan: Scan) {

@@ -77,7 +77,6 @@ pub fn allowed(scanned: [Char], kinds: [Kind], guesses: Guesses) -> List<List<Ch
         index * most(last, guesses - 1)
       }
 
-    invariant found.all_distinct(chars => chars)
     invariant every chars in found {
       chars.size == scanned.size and choices[..index].has(chars[last])
     }

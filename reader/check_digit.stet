@@ -56,10 +56,3 @@ pub spec fn weighted_sum(chars: [Char]) -> Int {
 pub spec fn ends_in_its_digit(chars: [Char]) -> Bool {
   chars.last() is some(last) and Int(last) == Int('0') + weighted_sum(chars[..chars.size - 1]) % 10
 }
-
-// The sum grows by each character's value times its weight.
-pub proof fn one_more(chars: [Char], index: Size) {
-  require index < chars.size
-  claim weighted_sum(chars[..index + 1])
-    == weighted_sum(chars[..index]) + value_of(chars[index]) * weight_at(index)
-}

@@ -39,7 +39,6 @@ pub fn narrow(zone: Zone, searches: [Search]) -> List<Search>? {
 
   searches.map(search => {
     if not covers(zone.layout, search.slot.field) { return search }
-    prove search.has_no_repeats() by { unfold is_complete(zone, searches) }
     kept = narrow_one(search, covered, positions)
     proof the_right_ones_are_kept(zone, searches, covered, positions, search, kept)
     kept
@@ -84,13 +83,6 @@ fn with_share_of(search: Search, sums: Set<Digit>, positions: [Size]) -> Set<Dig
     next.has(sum) == any added in shares { sums.has((sum - added).floor_mod(10)) }
   }
 
-  prove every index, chars in search.passing {
-    every sum: Digit {
-      (sum - shares[index]).floor_mod(10)
-        == (sum - share_of(search.slot, chars, positions)).floor_mod(10)
-    }
-  }
-
   next
 }
 
@@ -101,10 +93,6 @@ fn each_plus_each(shares: [Digit], sums: [Digit]) -> Set<Digit> {
 
   var next = Set<Digit>()
   for index, added in shares {
-    invariant every sum: Digit {
-      next.has(sum) == any done in shares[..index] { sums.has((sum - done).floor_mod(10)) }
-    }
-
     for at, before in sums {
       invariant every sum: Digit {
         next.has(sum)

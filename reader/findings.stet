@@ -186,10 +186,6 @@ fn is_end_in_doubt(slot: Slot, today: Today, guesses: Guesses) -> Bool {
   proof unfold rules.could_end_early(slot, today, guesses)
   if guesses == 0 { return false }
   for end in 0..slot.scanned.size {
-    invariant slot.format != :long_number or every done in 11..end {
-      not (slot.scanned[done] == 'K' and rules.passes_up_to(done, slot, today, guesses - 1))
-    }
-
     if not formats.could_end_at(slot.format, slot.scanned, end) { continue }
     shorter = candidates.allowed(slot.scanned[..end], formats.kinds(slot.format, end), guesses - 1)
     if shorter.any(chars => formats.passes(slot.format, chars, today)) { return true }
@@ -245,10 +241,10 @@ fn confirm(zone: Zone, searches: [Search], today: Today, guesses: Guesses) -> Li
     return confirmed
   }
 
+  // No combination passes with the optional data as it was scanned.
   prove scan.needs_wide_search()
   widened = searches.map(search => widen(search, today, guesses))
   prove are_searched(scan, widened, true)
-  proof searches_are_complete(scan, widened, true)
   proof combinations_agree(scan, widened, true)
   confirmed = composite.narrow(zone, widened)
   proof if confirmed is some(kept) {
@@ -257,8 +253,6 @@ fn confirm(zone: Zone, searches: [Search], today: Today, guesses: Guesses) -> Li
     } by {
       narrowed_is_confirmed(scan, widened, index, search, true)
     }
-  } else {
-    nothing_is_accepted(scan)
   }
 
   confirmed

@@ -159,7 +159,7 @@ fn is_inside(zone: Zone, positions: [Size]) -> Bool { positions.all(at => at < z
 fn span(from: Size, to: Size) -> List<Size> {
   require from <= to
   claim is_span(result, from, to)
-  claim every at in from..to { result.has(at) } by { span_has(result, from, to) }
+  claim every at in from..to { result.has(at) }
 
   List.filled_by(to - from, index => from + index)
 }

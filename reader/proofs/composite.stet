@@ -70,11 +70,7 @@ proof fn every_total_is_found(searches: [Search], positions: [Size], whole: [Cha
 
   if searches.last() is some(last) {
     rest = searches[..searches.size - 1]
-    share = share_of(last.slot, last.slot.chars_in(whole), positions)
     every_total_is_found(rest, positions, whole)
-    prove total(searches, positions, whole) == total(rest, positions, whole) + share
-    prove (total(searches, positions, whole).floor_mod(10) - share).floor_mod(10)
-      == total(rest, positions, whole).floor_mod(10)
   }
 }
 
@@ -95,23 +91,6 @@ spec fn written(whole: [Char], slot: Slot, chars: [Char]) -> [Char] {
 proof fn written_reads_back(zone: Zone, whole: [Char], slot: Slot, chars: [Char]) {
   require slot.is_in(zone), whole.size == zone.chars.size, chars.size == slot.positions.size
   claim slot.chars_in(written(whole, slot, chars)) == chars
-
-  unfold slot.is_in(zone)
-  unfold written(whole, slot, chars)
-  prove every index, at in slot.positions { written(whole, slot, chars)[at] == chars[index] } by {
-    find_at(slot.positions, each => each == at, index)
-  }
-}
-
-proof fn written_leaves_another(zone: Zone, whole: [Char], slot: Slot, chars: [Char], other: Slot) {
-  require slot.is_in(zone), other.is_in(zone), other.field != slot.field
-  require whole.size == zone.chars.size
-  claim other.chars_in(written(whole, slot, chars)) == other.chars_in(whole)
-
-  unfold slot.is_in(zone)
-  unfold other.is_in(zone)
-  unfold written(whole, slot, chars)
-  prove every at in other.positions { written(whole, slot, chars)[at] == whole[at] }
 }
 
 proof fn written_leaves_others(
@@ -128,15 +107,7 @@ proof fn written_leaves_others(
   claim total(others, positions, written(whole, slot, chars)) == total(others, positions, whole)
 
   after = written(whole, slot, chars)
-  prove every other in others { other.slot.chars_in(after) == other.slot.chars_in(whole) } by {
-    written_leaves_another(zone, whole, slot, chars, other.slot)
-  }
-
-  sum_same(
-    others,
-    search => share_of(search.slot, search.slot.chars_in(after), positions),
-    search => share_of(search.slot, search.slot.chars_in(whole), positions),
-  )
+  prove every other in others { other.slot.chars_in(after) == other.slot.chars_in(whole) }
 }
 
 // A whole zone whose candidates add up to this digit, if any do.
@@ -168,19 +139,14 @@ proof fn example_adds_up(zone: Zone, searches: [Search], positions: [Size], sum:
   claim total(searches, positions, example(zone, searches, positions, sum)).floor_mod(10) == sum
 
   if searches.last() is some(last) {
-    prove last_choice(searches, positions, sum) is not none
     if last_choice(searches, positions, sum) is some(chars) {
       rest = searches[..searches.size - 1]
       share = share_of(last.slot, chars, positions)
       left = (sum - share).floor_mod(10)
       before = example(zone, rest, positions, left)
-      whole = written(before, last.slot, chars)
-      prove last.passing.has(chars) and can_add(rest, positions, left)
-      prove example(zone, searches, positions, sum) == whole
       example_adds_up(zone, rest, positions, left)
       written_reads_back(zone, before, last.slot, chars)
       written_leaves_others(zone, before, last.slot, chars, rest, positions)
-      prove total(searches, positions, whole) == total(rest, positions, whole) + share
     }
   }
 }
@@ -243,9 +209,6 @@ proof fn positions_follow_fields(zone: Zone, searches: [Search]) {
   if searches.last() is some(last) {
     rest = searches[..searches.size - 1]
     positions_follow_fields(zone, rest)
-    unfold last.slot.is_in(zone)
-    prove positions_of(searches) == positions_of(rest) + last.slot.positions
-    prove every at in positions_of(rest) { slots.field_at(zone, at) != last.slot.field }
   }
 }
 
@@ -255,9 +218,7 @@ proof fn covered_positions_follow_fields(zone: Zone, at: Int) {
 
   all = covered_positions(zone.layout)
   prove all.has(at) == is_covered_position(zone.layout, at) by {
-    if is_covered_position(zone.layout, at) {
-      prove all.get(rank_of(zone.layout, at)) == at by { cases zone.layout }
-    }
+    if is_covered_position(zone.layout, at) { prove all.get(rank_of(zone.layout, at)) == at }
   }
 }
 
@@ -286,16 +247,9 @@ proof fn positions_are_covered(zone: Zone, covered: [Search], positions: [Size])
 
   all = covered_positions(zone.layout)
   positions_follow_fields(zone, covered)
-  permutation_distinct(positions, positions_of(covered), at => at)
-  permutation_has_same_items(positions, positions_of(covered))
-  prove every at in positions { all.has(at) } by { covered_positions_follow_fields(zone, at) }
-  prove every at in all { positions.has(at) } by {
-    covered_positions_follow_fields(zone, at)
-    prove positions_of(covered).has(at)
-  }
+  prove every at in positions { all.has(at) }
+  prove every at in all { positions.has(at) } by { covered_positions_follow_fields(zone, at) }
 
-  prove every index in 1..positions.size { positions[index - 1] < positions[index] }
-  prove every index in 1..all.size { all[index - 1] < all[index] } by { cases zone.layout }
   same_members_sorted(positions, all, (a, b) => a < b)
 }
 
@@ -312,12 +266,8 @@ proof fn share_by_position(zone: Zone, slot: Slot, positions: [Size], whole: [Ch
     == slot.positions.sum(at => term_at(zone, positions, whole, at))
 
   chars = slot.chars_in(whole)
-  unfold slot.is_in(zone)
-  unfold share_of(slot, chars, positions)
   prove every index, at in slot.positions {
     term(slot.field, at, chars[index], positions) == term_at(zone, positions, whole, at)
-  } by {
-    unfold term_at(zone, positions, whole, at)
   }
 }
 
@@ -331,8 +281,6 @@ proof fn total_by_position(zone: Zone, searches: [Search], positions: [Size], wh
     rest = searches[..searches.size - 1]
     total_by_position(zone, rest, positions, whole)
     share_by_position(zone, last.slot, positions, whole)
-    prove positions_of(searches) == positions_of(rest) + last.slot.positions
-    sum_join(positions_of(rest), last.slot.positions, at => term_at(zone, positions, whole, at))
   }
 }
 
@@ -347,14 +295,8 @@ proof fn term_by_rank(zone: Zone, positions: [Size], whole: [Char], rank: Int) {
       * if rank == positions.size - 1 { -1 } else { check_digit.weight_at(rank) }
 
   at = positions[rank]
-  prove every index, other in positions { (other < at) == (index < rank) } by { cases zone.layout }
+  prove every index, other in positions { (other < at) == (index < rank) }
   prove positions.partition_point(other => other < at) == rank
-  prove (slots.field_at(zone, at) == :composite_digit) == (rank == positions.size - 1) by {
-    cases zone.layout
-  }
-
-  unfold term_at(zone, positions, whole, at)
-  unfold term(slots.field_at(zone, at), at, whole.get(at) else '<', positions)
 }
 
 proof fn terms_are_weighted(zone: Zone, positions: [Size], whole: [Char], count: Int) {
@@ -366,7 +308,6 @@ proof fn terms_are_weighted(zone: Zone, positions: [Size], whole: [Char], count:
   if count > 0 {
     terms_are_weighted(zone, positions, whole, count - 1)
     term_by_rank(zone, positions, whole, count - 1)
-    check_digit.one_more(chars_at(whole, positions), count - 1)
   }
 }
 
@@ -376,7 +317,6 @@ proof fn passes_by_position(layout: Layout, positions: [Size], whole: [Char]) {
   claim passes(layout, whole) == check_digit.ends_in_its_digit(chars_at(whole, positions))
 
   chars = chars_at(whole, positions)
-  unfold passes(layout, whole)
   if layout == :td1 { prove chars == whole[5..37] + whole[38..45] + whole[48..60] }
   if layout == :td2 { prove chars == whole[36..46] + whole[49..56] + whole[57..72] }
   if layout == :td3 { prove chars == whole[44..54] + whole[57..64] + whole[65..88] }
@@ -387,17 +327,8 @@ proof fn last_is_a_digit(zone: Zone, covered: [Search], positions: [Size], whole
   require positions == covered_positions(zone.layout)
   claim chars_at(whole, positions).last() is some('0'..='9')
 
-  at = positions[positions.size - 1]
-  prove at < zone.chars.size and slots.field_at(zone, at) == :composite_digit by {
-    cases zone.layout
-  }
-
-  prove covers(zone.layout, :composite_digit)
   if covered.first_where(each => each.slot.field == :composite_digit) is some(search) {
     unfold search.slot.is_in(zone)
-    prove search.slot.chars_in(whole) is ['0'..='9']
-    prove search.slot.positions.has(at)
-    prove search.slot.positions[0] == at
   }
 }
 
@@ -406,6 +337,8 @@ proof fn shares_add_up(zone: Zone, covered: [Search], positions: [Size], whole: 
   claim passes(zone.layout, whole) == (total(covered, positions, whole).floor_mod(10) == 0)
 
   total_by_position(zone, covered, positions, whole)
+
+  // Adding up field by field gives the same sum as going along the lines.
   permutation_sum(positions, positions_of(covered), at => term_at(zone, positions, whole, at))
   if zone.layout.has_composite_digit {
     (chars, last) = (chars_at(whole, positions), positions.size - 1)
@@ -413,10 +346,6 @@ proof fn shares_add_up(zone: Zone, covered: [Search], positions: [Size], whole: 
     term_by_rank(zone, positions, whole, last)
     last_is_a_digit(zone, covered, positions, whole)
     passes_by_position(zone.layout, positions, whole)
-    prove total(covered, positions, whole)
-      == check_digit.weighted_sum(chars[..last]) - (Int(chars[last]) - Int('0'))
-  } else {
-    unfold passes(zone.layout, whole)
   }
 }
 
@@ -440,14 +369,11 @@ proof fn some_combination_passes(
     found = example(zone, covered, positions, 0)
     example_adds_up(zone, covered, positions, 0)
     shares_add_up(zone, covered, positions, found)
-    prove is_combination(zone, searches, found)
   }
 
   prove every whole: List<Char> {
     if is_combination(zone, searches, whole) { can_add(covered, positions, 0) }
   } by {
-    unfold passes(zone.layout, whole)
-    shares_add_up(zone, covered, positions, whole)
     every_total_is_found(covered, positions, whole)
   }
 }
@@ -488,9 +414,6 @@ proof fn kept_is_in_a_combination(
   written_leaves_others(zone, before, search.slot, chars, others, positions)
   one_and_others(covered, search, positions, found)
   shares_add_up(zone, covered, positions, found)
-  prove passes(zone.layout, found)
-    and fills(covered, found)
-    and search.slot.chars_in(found) == chars
 }
 
 proof fn combination_is_kept(
@@ -509,12 +432,9 @@ proof fn combination_is_kept(
     (-share_of(search.slot, search.slot.chars_in(whole), positions)).floor_mod(10),
   )
 
-  unfold passes(zone.layout, whole)
   one_and_others(covered, search, positions, whole)
   shares_add_up(zone, covered, positions, whole)
   every_total_is_found(others_than(search, covered), positions, whole)
-  prove total(others_than(search, covered), positions, whole).floor_mod(10)
-    == (-share_of(search.slot, search.slot.chars_in(whole), positions)).floor_mod(10)
 }
 
 proof fn the_right_ones_are_kept(
@@ -543,8 +463,6 @@ proof fn the_right_ones_are_kept(
   } by {
     combination_is_kept(zone, covered, positions, search, whole)
   }
-
-  unfold is_narrowed(kept, search, zone, searches)
 }
 
 pub proof fn only_covered_fields_count(zone: Zone, whole: [Char], other: [Char]) {
@@ -557,15 +475,9 @@ pub proof fn only_covered_fields_count(zone: Zone, whole: [Char], other: [Char])
 
   positions = covered_positions(zone.layout)
   if zone.layout.has_composite_digit {
-    prove every at in positions { other.get(at) == whole.get(at) } by {
-      covered_positions_follow_fields(zone, at)
-    }
+    prove every at in positions { other.get(at) == whole.get(at) }
 
-    prove chars_at(other, positions) == chars_at(whole, positions)
     passes_by_position(zone.layout, positions, whole)
     passes_by_position(zone.layout, positions, other)
-  } else {
-    unfold passes(zone.layout, whole)
-    unfold passes(zone.layout, other)
   }
 }

@@ -37,15 +37,10 @@ proof fn searches_are_complete(scan: Scan, searches: [Search], is_wide: Bool) {
       every chars in search.passing { chars is ['0'..='9'] }
     }
   } by {
-    unfold search.slot.is_in(scan.zone)
     prove every chars in search.passing { formats.passes(:digit, chars, scan.today) } by {
       unfold rules.is_candidate(chars, search.slot, scan.today, scan.guesses, is_wide)
     }
   }
-
-  prove every index, slot in scan.slots { searches[index].slot.field == slot.field }
-
-  unfold composite.is_complete(scan.zone, searches)
 }
 
 spec fn agree(scan: Scan, searches: [Search], is_wide: Bool) -> Bool {
@@ -57,29 +52,6 @@ spec fn agree(scan: Scan, searches: [Search], is_wide: Bool) -> Bool {
 proof fn combinations_agree(scan: Scan, searches: [Search], is_wide: Bool) {
   require are_searched(scan, searches, is_wide)
   claim agree(scan, searches, is_wide)
-
-  prove every whole: List<Char> {
-    composite.is_combination(scan.zone, searches, whole) == scan.is_combination(whole, is_wide)
-  } by {
-    unfold composite.is_combination(scan.zone, searches, whole)
-    unfold scan.is_combination(whole, is_wide)
-    prove every index, slot in scan.slots {
-      searches[index].passing.has(slot.chars_in(whole))
-        == rules.is_candidate(slot.chars_in(whole), slot, scan.today, scan.guesses, is_wide)
-    }
-  }
-}
-
-// A visa has no composite digit to fail, so only a covered field is ever searched more widely.
-proof fn uncovered_is_not_widened(scan: Scan, slot: Slot) {
-  require slot.is_in(scan.zone), scan.needs_wide_search()
-  require not composite.covers(scan.zone.layout, slot.field)
-  claim slot.format != :free_text
-
-  unfold slot.is_in(scan.zone)
-  unfold scan.is_combination(scan.zone.chars, false)
-  unfold composite.passes(scan.zone.layout, scan.zone.chars)
-  prove not scan.is_combination(scan.zone.chars, false)
 }
 
 proof fn narrowed_is_confirmed(
@@ -99,14 +71,6 @@ proof fn narrowed_is_confirmed(
 
   slot = searches[index].slot
   unfold composite.is_narrowed(kept, searches[index], scan.zone, searches)
-  prove every chars: List<Char> { kept.passing.has(chars) == scan.accepts(slot, chars) } by {
-    unfold scan.accepts(slot, chars)
-    if is_wide and not composite.covers(scan.zone.layout, slot.field) {
-      uncovered_is_not_widened(scan, slot)
-      unfold rules.is_candidate(chars, slot, scan.today, scan.guesses, true)
-      unfold rules.is_candidate(chars, slot, scan.today, scan.guesses, false)
-    }
-  }
 
   if composite.covers(scan.zone.layout, slot.field) {
     prove every whole: List<Char> {
@@ -115,19 +79,6 @@ proof fn narrowed_is_confirmed(
   } else {
     prove every chars: List<Char> {
       scan.accepts(slot, chars) == scan.is_own_candidate(slot, chars)
-    } by {
-      unfold scan.accepts(slot, chars)
-    }
-  }
-}
-
-proof fn nothing_is_accepted(scan: Scan) {
-  require scan.needs_wide_search(), not any whole: List<Char> { scan.is_combination(whole, true) }
-  claim every slot in scan.slots {
-    if composite.covers(scan.zone.layout, slot.field) { scan.accepts_nothing(slot) }
-  } by {
-    prove every chars: List<Char> { not scan.accepts(slot, chars) } by {
-      unfold scan.accepts(slot, chars)
     }
   }
 }
@@ -154,9 +105,6 @@ proof fn confirmed_is_right(scan: Scan, search: Search, finding: Finding) {
   require search.slot.is_in(scan.zone), is_confirmed(scan, search)
   require is_judged(finding, search, scan.zone.layout, true)
   claim finding.is_right(scan)
-
-  unfold search.slot.is_in(scan.zone)
-  unfold finding.is_right(scan)
 }
 
 proof fn unconfirmed_is_right(scan: Scan, search: Search, finding: Finding) {
@@ -167,15 +115,4 @@ proof fn unconfirmed_is_right(scan: Scan, search: Search, finding: Finding) {
 
   require is_judged(finding, search, scan.zone.layout, false)
   claim finding.is_right(scan)
-
-  if not composite.covers(scan.zone.layout, search.slot.field) {
-    prove every chars: List<Char> {
-      search.passing.has(chars) == scan.accepts(search.slot, chars)
-    } by {
-      unfold scan.accepts(search.slot, chars)
-    }
-  }
-
-  unfold search.slot.is_in(scan.zone)
-  unfold finding.is_right(scan)
 }
