@@ -9,6 +9,9 @@
   Of those with one look-alike, 38% were rightly repaired, 46% were ambiguous, 16% were the blind spot
   of G and 6, and none was wrongly repaired. So a repaired field is never called verified, and the
   service decides whether a person looks. With no guesses allowed, such numbers are unreadable.
+- **Should a long number be repaired when the filler after it is read as K?** Today it isn't, since
+  the optional data then looks like more of the number. It's usually unreadable, which leaves the dates
+  unconfirmed. Repairing it would need a search over where the two fields meet.
 
 ## Rules that must always hold
 1. A checked field is repaired only when exactly one allowed candidate passes its checks.
