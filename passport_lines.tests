@@ -173,6 +173,13 @@ test "a long number isn't repaired if a K could be its end" {
   expect scanned(with_k_for_its_end("", "6")).number == :unreadable("D23145890<7349K")
 }
 
+test "a long number that really has a K isn't repaired either, if it could end there" {
+  // The number is EWWXMVL8GQKM, but EWWXMVLBG with 0 for its check digit would pass too.
+  card = scanned("I<UTOERIKSSON<<ANNA<MARIA<<<<<<<<<<<\nEWWXMVLBG<ESP2907217M3101311QKM5<Q53")
+  expect card.number == :unreadable("EWWXMVLBG<QKM5")
+  expect card.birth_date == :unconfirmed([BirthDate { year: 1929, month: 7, day: 21 }])
+}
+
 test "a K that can't be a long number's end doesn't stop a repair" {
   card = scanned(specimens.td1_long_number.replace("7349", "3K4Z").replace("<6", "<0"))
   expect card.number == :repaired("D231458903K4") and card.blind_spots == []

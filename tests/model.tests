@@ -118,11 +118,18 @@ fn Part.passes(self, text: Str) -> Bool {
 
 fn Part.passing(self, guesses: Int) -> List<Text> {
   if @passes(@scanned) { return [@scanned] }
-  if guesses > 0 and @shortened().any(part => part.variants(guesses - 1).any(is_number)) {
-    return []
-  }
-
+  if @could_end_early(guesses) { return [] }
   @variants(guesses).filter(text => @passes(text))
+}
+
+fn Part.could_end_early(self, guesses: Int) -> Bool {
+  guesses > 0 and @shortened().any(part => part.variants(guesses - 1).any(is_number))
+}
+
+// Whether the number fails its checks, and a K leaves it unclear where it ends.
+pub fn is_end_in_doubt(issued: Issued, chars: [Char], guesses: Int) -> Bool {
+  number = parts_of(issued, chars)[Int(Field.number)]
+  not number.passes(number.scanned) and number.could_end_early(guesses)
 }
 
 // Each long number that this one would be if a K in it were its end.

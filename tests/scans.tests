@@ -7,6 +7,7 @@ import ../reader/layout { UnknownLayout }
 import ../reader/names { Name }
 import ../reader/readings { Reading }
 import ./issuer { Issued, look_alike, misread, today }
+import ./model
 
 test "a clean document is verified, with no repairs" (seed: u64, guesses: Guesses) {
   var rng = random.new(seed)
@@ -41,9 +42,11 @@ test "one look-alike in a number never gives a wrong one without warning" (seed:
     wrong_at = issued.number_at[rng.below(issued.number_at.size)]
     chars[wrong_at] = misread(edit rng, chars[wrong_at])
 
+    // A long number may really have a K where it could end. That leaves the dates unconfirmed.
+    is_in_doubt = model.is_end_in_doubt(issued, chars, 1)
     document = read_document(issued.lines(chars), today, 1)
-    expect document.birth_date.settled() == issued.born
-    expect document.expiry_date.settled() == issued.expires
+    expect document.birth_date.settled() == if is_in_doubt { none } else { issued.born }
+    expect document.expiry_date.settled() == if is_in_doubt { none } else { issued.expires }
     expect match document.number {
       :verified(number) => number == issued.number or document.blind_spots.any(spot => {
         issued.index_of(spot.line, spot.column) == wrong_at
@@ -51,6 +54,7 @@ test "one look-alike in a number never gives a wrong one without warning" (seed:
       })
       :repaired(number) => number == issued.number
       :ambiguous(numbers) => numbers.has(issued.number)
+      :unreadable(_) => is_in_doubt
       else => false
     }
   }
