@@ -173,6 +173,16 @@ test "a long number isn't repaired if a K could be its end" {
   expect scanned(with_k_for_its_end("", "6")).number == :unreadable("D23145890<7349K")
 }
 
+test "a long number isn't repaired if a K could be its end, even with no guess to spare" {
+  // The one guess goes on the B. D23145B907349KI0 would pass both check digits too.
+  scan = with_k_for_its_end("101", "4").replace("5890", "5B90")
+  expect scanned(scan).number == :unreadable("D23145B90<7349K101")
+
+  // The number is 376602282980. Making the last G a 6 takes no guess, and would pass too.
+  other = specimens.td1_long_number.replace("D23145890<7349<<<<<", "376602282<9809KMJNG")
+  expect read_document(other, today, 0).number == :unreadable("376602282<9809KMJNG")
+}
+
 test "a long number that really has a K isn't repaired either, if it could end there" {
   // The number is EWWXMVL8GQKM, but EWWXMVLBG with 0 for its check digit would pass too.
   card = scanned("I<UTOERIKSSON<<ANNA<MARIA<<<<<<<<<<<\nEWWXMVLBG<ESP2907217M3101311QKM5<Q53")
