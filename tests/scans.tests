@@ -104,6 +104,28 @@ test "a K for a long number's end never gives a wrong value without warning" (
   }
 }
 
+test "a number with no more look-alikes than guesses is never wrongly repaired" (
+  seed: u64,
+  guesses: Guesses,
+) {
+  var rng = random.new(seed)
+  for _ in 0..100 {
+    // Only a long number depends on the optional data, which starts with the filler that ends it.
+    issued = issuer.issue(edit rng)
+    if issued.number.size <= 9 and rng.below(20) > 0 { continue }
+    var chars = copy issued.chars
+    for _ in 0..guesses {
+      at = issued.number_at[rng.below(issued.number_at.size)]
+      chars[at] = misread(edit rng, issued.chars[at])
+    }
+
+    end = issued.optional_at[0]
+    if rng.below(2) == 0 { chars[end] = misread(edit rng, chars[end]) }
+    number = read_document(issued.lines(chars), today, guesses).number
+    expect number is not :repaired(_) or number == :repaired(issued.number)
+  }
+}
+
 test "making the listed repairs gives the same values, and leaves nothing to repair" (
   seed: u64,
   guesses: Guesses,
