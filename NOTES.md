@@ -40,7 +40,7 @@
   wrong length is refused, even if only its padding seems to be off.
 - A card's number that runs on into the optional data is returned whole. A filler inside a number is
   kept as `<`.
-- A long number ends at the first filler that was scanned. If it fails its checks, and would pass its
-  own digit with one guess spent on ending it at a K, it's unreadable. If it passes both with and
-  without such a K as its end, that K is a blind spot.
+- A long number ends at the first filler that was scanned. If it fails its checks, and could pass its
+  own digit by ending at a K, with up to the limit on guesses before that, it's unreadable. If it
+  passes both with and without such a K as its end, that K is a blind spot.
 - Today's year has to be from 100 to 9899.

@@ -191,8 +191,14 @@ test "a long number that really has a K isn't repaired either, if it could end t
 }
 
 test "a K that can't be a long number's end doesn't stop a repair" {
-  card = scanned(specimens.td1_long_number.replace("7349", "3K4Z").replace("<6", "<0"))
-  expect card.number == :repaired("D231458903K4") and card.blind_spots == []
+  card = scanned(specimens.td1_long_number.replace("7349", "AK4I").replace("<6", "<8"))
+  expect card.number == :repaired("D23145890AK4") and card.blind_spots == []
+
+  // It takes a guess for the number to pass with this 3 as its check digit.
+  scan = specimens.td1_long_number.replace("7349", "3K4Z").replace("<6", "<0")
+  strict = read_document(scan, today, 0)
+  expect strict.number == :repaired("D231458903K4") and strict.blind_spots == []
+  expect scanned(scan).number == :unreadable("D23145890<3K4Z")
 }
 
 test "a K in a blank personal number is repaired, unless the check digit would hide it" {

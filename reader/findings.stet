@@ -178,16 +178,16 @@ fn search_alone(slot: Slot, today: Today, guesses: Guesses) -> Search {
   search_look_alikes(slot, today, guesses)
 }
 
-// Whether a long number would pass if a guess made one of its Ks the filler that ends it. The slot
-// may then have optional data in it, and a repair would only make that look like a number.
+// Whether a long number could pass if one of its Ks were the filler that ends it. The slot may then
+// have optional data in it, and a repair would only make that look like a number. That filler isn't
+// part of the number, so it takes none of the number's guesses.
 fn is_end_in_doubt(slot: Slot, today: Today, guesses: Guesses) -> Bool {
   claim result == rules.could_end_early(slot, today, guesses)
 
   proof unfold rules.could_end_early(slot, today, guesses)
-  if guesses == 0 { return false }
   for end in 0..slot.scanned.size {
     if not formats.could_end_at(slot.format, slot.scanned, end) { continue }
-    shorter = candidates.allowed(slot.scanned[..end], formats.kinds(slot.format, end), guesses - 1)
+    shorter = candidates.allowed(slot.scanned[..end], formats.kinds(slot.format, end), guesses)
     if shorter.any(chars => formats.passes(slot.format, chars, today)) { return true }
   }
 

@@ -102,12 +102,12 @@ pub spec fn is_allowed(chars: [Char], slot: Slot, guesses: Guesses) -> Bool {
   candidates.is_allowed(chars, slot.scanned, formats.kinds(slot.format, slot.scanned.size), guesses)
 }
 
-// Whether a shorter number would pass, with one guess spent on ending a long one at a K.
+// Whether a shorter number could pass, if a long one ended at a K.
 pub spec fn could_end_early(slot: Slot, today: Today, guesses: Guesses) -> Bool {
   opaque
 
   slot.format == :long_number and any end in 11..slot.scanned.size {
-    slot.scanned[end] == 'K' and passes_up_to(end, slot, today, guesses - 1)
+    slot.scanned[end] == 'K' and passes_up_to(end, slot, today, guesses)
   }
 }
 

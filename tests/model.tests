@@ -123,7 +123,7 @@ fn Part.passing(self, guesses: Int) -> List<Text> {
 }
 
 fn Part.could_end_early(self, guesses: Int) -> Bool {
-  guesses > 0 and @shortened().any(part => part.variants(guesses - 1).any(is_number))
+  @shortened().any(part => part.variants(guesses).any(is_number))
 }
 
 // Whether the number fails its checks, and a K leaves it unclear where it ends.
