@@ -217,6 +217,18 @@ test "the composite digit can choose among a long number's candidates" {
   expect scanned(scan.replace("<6", "<?")).number is :unconfirmed([_, _, _])
 }
 
+test "optional data that may be misread doesn't choose among a long number's candidates" {
+  // The number is 388823137206, and the optional data 40210967239. Each has one look-alike.
+  card = scanned("""
+    I<UTO3888Z3137<2061<<<<<<<<<<<
+    7408122F3204153UTO4021O9672397
+    ERIKSSON<<ANNA<MARIA<<<<<<<<<<
+    """)
+  expect card.number is :ambiguous(numbers) and numbers.has("388823137206")
+  expect card.optional_data is :ambiguous(all) and all.has(["", "40210967239"])
+  expect card.repairs == []
+}
+
 test "a number with a filler for its check digit, and nothing more, is unreadable" {
   expect scanned(specimens.td1.replace("8907", "890<")).number == :unreadable("D23145890<")
 }
