@@ -100,6 +100,22 @@ spec fn Document.has_right_verdict(self, slot: Slot, scan: Scan) -> Bool {
   }
 }
 
+// Whether a repaired field is the same in every zone that passes the composite digit, with any
+// allowed look-alikes in the optional data.
+spec fn Document.has_unrivaled_repair(self, slot: Slot, scan: Scan) -> Bool {
+  opaque
+
+  if @verdict(slot.field) != :repaired or not composite.covers(scan.zone.layout, slot.field) {
+    return true
+  }
+
+  every whole: List<Char> {
+    if scan.is_combination(whole, true) {
+      slot.chars_in(whole) == slot.chars_in(@corrected(scan.zone))
+    }
+  }
+}
+
 spec fn Document.is_checked(self, field: Field) -> Bool {
   @verdict(field) is some(:verified | :repaired)
 }

@@ -77,6 +77,12 @@ export fn read_document(scan: Str, today: Today, max_guesses: Guesses) -> Docume
     every slot in given.slots { result.has_right_verdict(slot, given) }
   }
 
+  // A repair is never wrong if the real document is among the candidates, even where its optional
+  // data was misread too.
+  claim if succeeds {
+    every slot in given.slots { result.has_unrivaled_repair(slot, given) }
+  }
+
   // However the search works, a value that's called verified or repaired adds up once the repairs
   // are made. If all four of those fields are, so does the composite digit.
   claim if succeeds {

@@ -40,10 +40,12 @@ proof fn document_is_right(document: Document, found: [Finding], scan: Scan) {
   claim every index, slot in scan.slots {
     document.has_value_in(slot, scan)
       and document.has_right_verdict(slot, scan)
+      and document.has_unrivaled_repair(slot, scan)
       and document.passes_own_digit(slot, scan.zone)
       and (slot.field != :name or document.has_right_name(slot, scan.zone))
   } by {
     field_is_right(document, found, scan, found[index])
+    repair_is_unrivaled(document, scan, slot)
     own_digit_passes(document, scan, slot)
     if slot.field == :name { name_is_right(document, found, scan, found[index]) }
   }
@@ -139,6 +141,41 @@ proof fn field_is_right(document: Document, found: [Finding], scan: Scan, findin
   }
 
   if finding.reading is :unconfirmed(all) { prove scan.is_own_candidate(slot, all[0]) }
+}
+
+proof fn repair_is_unrivaled(document: Document, scan: Scan, slot: Slot) {
+  require scan.slots.has(slot), document.has_right_verdict(slot, scan)
+  claim document.has_unrivaled_repair(slot, scan)
+
+  unfold document.has_right_verdict(slot, scan)
+  unfold document.has_unrivaled_repair(slot, scan)
+  chars = slot.chars_in(document.corrected(scan.zone))
+  if document.verdict(slot.field) == :repaired and composite.covers(scan.zone.layout, slot.field) {
+    prove every whole: List<Char> {
+      if scan.is_combination(whole, true) { scan.accepts(slot, slot.chars_in(whole)) }
+    } by {
+      rival_is_accepted(scan, slot, chars, whole)
+    }
+  }
+}
+
+// If a field can be changed at all, guessing at the optional data gives it no new candidate.
+proof fn rival_is_accepted(scan: Scan, slot: Slot, chars: List<Char>, whole: List<Char>) {
+  require scan.slots.has(slot), composite.covers(scan.zone.layout, slot.field)
+  require scan.accepts(slot, chars), chars != slot.scanned, scan.is_combination(whole, true)
+  claim scan.accepts(slot, slot.chars_in(whole))
+
+  rival = slot.chars_in(whole)
+  unfold scan.accepts(slot, chars)
+  unfold scan.accepts(slot, rival)
+  unfold scan.is_combination(whole, true)
+  if not scan.needs_wide_search() {
+    prove scan.is_own_candidate(slot, chars)
+    unfold rules.is_candidate(chars, slot, scan.today, scan.guesses, false)
+    unfold rules.is_candidate(rival, slot, scan.today, scan.guesses, true)
+    unfold rules.is_candidate(rival, slot, scan.today, scan.guesses, false)
+    prove scan.is_own_candidate(slot, rival)
+  }
 }
 
 proof fn own_digit_passes(document: Document, scan: Scan, slot: Slot) {

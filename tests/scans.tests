@@ -120,7 +120,15 @@ test "a number with no more look-alikes than guesses is never wrongly repaired" 
     }
 
     end = issued.optional_at[0]
-    if rng.below(2) == 0 { chars[end] = misread(edit rng, chars[end]) }
+    if rng.below(2) == 0 {
+      chars[end] = misread(edit rng, chars[end])
+    } else {
+      for _ in 0..guesses {
+        at = issued.optional_at[rng.below(issued.optional_at.size)]
+        chars[at] = misread(edit rng, issued.chars[at])
+      }
+    }
+
     number = read_document(issued.lines(chars), today, guesses).number
     expect number is not :repaired(_) or number == :repaired(issued.number)
   }
