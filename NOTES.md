@@ -35,7 +35,8 @@
   whatever the limit on guesses. Any other letter in the padding makes the name unreadable.
 - The composite digit is one of the checks on the number, both dates and the optional data. If it
   fails, or one of those is unreadable, none of them is verified or repaired.
-- A card's optional data has only the composite digit, and is guessed at when that can't otherwise pass.
+- A card's optional data has only the composite digit, and is guessed at when that can't otherwise pass,
+  or would rule out one of a long number's candidates.
 - Spaces, blank lines and a byte order mark are dropped, and aren't listed as repairs. A line of the
   wrong length is refused, even if only its padding seems to be off.
 - A card's number that runs on into the optional data is returned whole. A filler inside a number is

@@ -170,6 +170,7 @@ proof fn rival_is_accepted(scan: Scan, slot: Slot, chars: List<Char>, whole: Lis
   unfold scan.accepts(slot, rival)
   unfold scan.is_combination(whole, true)
   if not scan.needs_wide_search() {
+    unfold scan.needs_wide_search()
     prove scan.is_own_candidate(slot, chars)
     unfold rules.is_candidate(chars, slot, scan.today, scan.guesses, false)
     unfold rules.is_candidate(rival, slot, scan.today, scan.guesses, true)

@@ -213,8 +213,9 @@ fn search_look_alikes(slot: Slot, today: Today, guesses: Guesses) -> Search {
   Search { slot, passing: allowed.filter(chars => formats.passes(slot.format, chars, today)) }
 }
 
-// Applies the composite check. It's the only check on a card's optional data, so that's guessed at
-// only if the check can't pass otherwise.
+// Applies the composite check. It's the only check on a card's optional data, so that's taken as
+// it was scanned only if the check then rules nothing out. Otherwise the optional data may be
+// what's misread, and mustn't decide among another field's candidates.
 fn confirm(zone: Zone, searches: [Search], today: Today, guesses: Guesses) -> List<Search>? {
   spec scan = Scan { zone, slots: searches.map(search => search.slot), today, guesses }
 
@@ -231,7 +232,9 @@ fn confirm(zone: Zone, searches: [Search], today: Today, guesses: Guesses) -> Li
 
   proof searches_are_complete(scan, searches, false)
   proof combinations_agree(scan, searches, false)
-  if composite.narrow(zone, searches) is some(confirmed) {
+  as_scanned = composite.narrow(zone, searches)
+  proof if as_scanned is some(kept) { wide_search_is_needed_for_a_loss(scan, searches, kept) }
+  if as_scanned is some(confirmed) and keeps_every_candidate(confirmed, searches) {
     prove every index, search in confirmed {
       search.slot == searches[index].slot and is_confirmed(scan, search)
     } by {
@@ -241,8 +244,7 @@ fn confirm(zone: Zone, searches: [Search], today: Today, guesses: Guesses) -> Li
     return confirmed
   }
 
-  // No combination passes with the optional data as it was scanned.
-  prove scan.needs_wide_search()
+  prove scan.needs_wide_search() by { unfold scan.needs_wide_search() }
   widened = searches.map(search => widen(search, today, guesses))
   prove are_searched(scan, widened, true)
   proof combinations_agree(scan, widened, true)
@@ -256,6 +258,17 @@ fn confirm(zone: Zone, searches: [Search], today: Today, guesses: Guesses) -> Li
   }
 
   confirmed
+}
+
+fn keeps_every_candidate(kept: [Search], searches: [Search]) -> Bool {
+  require kept.size == searches.size
+  claim result == is_all_kept(kept, searches)
+
+  for index, search in searches {
+    if not search.passing.all(chars => kept[index].passing.has(chars)) { return false }
+  }
+
+  true
 }
 
 fn widen(search: Search, today: Today, guesses: Guesses) -> Search {

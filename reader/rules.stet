@@ -26,9 +26,7 @@ pub spec fn Scan.accepts(self, slot: Slot, chars: [Char]) -> Bool {
 
   if not composite.covers(@zone.layout, slot.field) { return @is_own_candidate(slot, chars) }
 
-  any whole: List<Char> {
-    @is_combination(whole, @needs_wide_search()) and slot.chars_in(whole) == chars
-  }
+  @is_in_combination(slot, chars, @needs_wide_search())
 }
 
 pub spec fn Scan.accepts_only(self, slot: Slot, chars: [Char]) -> Bool {
@@ -70,9 +68,22 @@ pub spec fn Scan.is_combination(self, whole: [Char], is_wide: Bool) -> Bool {
   }
 }
 
-// A card's optional data is only guessed at if the composite digit can't pass otherwise.
+// A card's optional data is guessed at if, as it was scanned, it fails the composite digit with any
+// candidate of another field.
 pub spec fn Scan.needs_wide_search(self) -> Bool {
-  not any whole: List<Char> { @is_combination(whole, false) }
+  opaque
+
+  not (any whole: List<Char> { @is_combination(whole, false) }) or any slot in @slots {
+    composite.covers(@zone.layout, slot.field) and any chars: List<Char> {
+      @is_own_candidate(slot, chars) and not @is_in_combination(slot, chars, false)
+    }
+  }
+}
+
+pub spec fn Scan.is_in_combination(self, slot: Slot, chars: [Char], is_wide: Bool) -> Bool {
+  any whole: List<Char> {
+    @is_combination(whole, is_wide) and slot.chars_in(whole) == chars
+  }
 }
 
 pub spec fn Scan.has_check_digit(self, field: Field) -> Bool {

@@ -187,7 +187,9 @@ fn combinations(issued: Issued, parts: [Part], fields: [List<Text>]) -> List<Lis
 fn readings(issued: Issued, parts: [Part], guesses: Int) -> List<Reading<Text>> {
   fields = parts.map(part => part.passing(guesses))
   var found = combinations(issued, parts, fields)
-  if found.is_empty() and issued.layout is :td1 | :td2 {
+  numbers = Set.of(found.map(each => each[Int(Field.number)]))
+  is_in_doubt = found.is_empty() or numbers.size < fields[Int(Field.number)].size
+  if is_in_doubt and issued.layout is :td1 | :td2 {
     var widened = copy fields
     widened[Int(Field.optional_data)] = parts[Int(Field.optional_data)].variants(guesses)
     found = combinations(issued, parts, widened)

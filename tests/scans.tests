@@ -164,7 +164,16 @@ test "making the listed repairs gives the same values, and leaves nothing to rep
     expect second.number.settled() == first.number.settled()
     expect second.birth_date.settled() == first.birth_date.settled()
     expect second.expiry_date.settled() == first.expiry_date.settled()
-    expect second.optional_data.settled() == first.optional_data.settled()
+
+    // A long number's other candidates can put the optional data in doubt, in just one of the
+    // scans.
+    (before, after) = (first.optional_data, second.optional_data)
+    expect after.settled() == before.settled()
+      or issued.number.size > 9 and match first.number {
+        :repaired(_) => before is :ambiguous(all) and after is :verified(value) and all.has(value)
+        :ambiguous(_) => before is :repaired(value) and after is :ambiguous(all) and all.has(value)
+        else => false
+      }
   }
 }
 

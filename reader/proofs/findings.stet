@@ -54,6 +54,38 @@ proof fn combinations_agree(scan: Scan, searches: [Search], is_wide: Bool) {
   claim agree(scan, searches, is_wide)
 }
 
+spec fn is_all_kept(kept: [Search], searches: [Search]) -> Bool {
+  kept.size == searches.size and every index, search in searches {
+    every chars in search.passing { kept[index].passing.has(chars) }
+  }
+}
+
+proof fn wide_search_is_needed_for_a_loss(scan: Scan, searches: [Search], kept: [Search]) {
+  require are_searched(scan, searches, false), agree(scan, searches, false)
+  require any whole: List<Char> { scan.is_combination(whole, false) }
+  require kept.size == searches.size
+  require every index, search in searches {
+    composite.is_narrowed(kept[index], search, scan.zone, searches)
+  }
+
+  claim scan.needs_wide_search() == not is_all_kept(kept, searches)
+
+  unfold scan.needs_wide_search()
+  prove every index, slot in scan.slots {
+    every chars: List<Char> {
+      searches[index].passing.has(chars) == scan.is_own_candidate(slot, chars)
+        and kept[index].passing.has(chars)
+          == if composite.covers(scan.zone.layout, slot.field) {
+            scan.is_in_combination(slot, chars, false)
+          } else {
+            scan.is_own_candidate(slot, chars)
+          }
+    }
+  } by {
+    unfold composite.is_narrowed(kept[index], searches[index], scan.zone, searches)
+  }
+}
+
 proof fn narrowed_is_confirmed(
   scan: Scan,
   searches: [Search],
