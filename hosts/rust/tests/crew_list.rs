@@ -7,6 +7,9 @@ const TODAY: TimeDate = TimeDate {
 };
 const PASSPORT: &str = "P<UTOERIKSSON<<ANNA<MARIA<<<<<<<<<<<<<<<<<<<\n\
                         L898902C36UTO7408122F1204159ZE184226B<<<<<10";
+const CARD: &str = "I<UTOD231458907<<<<<<<<<<<<<<<\n\
+                    7408122F3204153UTO740812002158\n\
+                    ERIKSSON<<ANNA<MARIA<<<<<<<<<<";
 
 fn only_row(scan: &str) -> String {
     let csv = crew_list::to_csv(scan, &TODAY).unwrap();
@@ -29,6 +32,16 @@ fn doubtful_values_stay_out_of_their_cells() {
         ),
         "1,,,UTO,,F,,UTO,,\"name is unreadable; birth date is unreadable; \
          number is unconfirmed as L898902C3; expiry date is unconfirmed as 2012-04-15\""
+    );
+}
+
+#[test]
+fn a_card_that_fails_its_composite_digit_has_a_note() {
+    // The wrong date passes its own digit, and a guess at the optional data would hide it.
+    assert_eq!(
+        only_row(&CARD.replace("7408122F", "9008102F")),
+        "1,ERIKSSON,ANNA MARIA,UTO,1990-08-10,F,D23145890,UTO,2032-04-15,\
+         \"a check digit fails, perhaps in the optional data\""
     );
 }
 
