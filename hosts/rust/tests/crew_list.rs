@@ -45,6 +45,23 @@ fn a_card_that_fails_its_composite_digit_has_a_note() {
     );
 }
 
+/// A check digit notices any one digit that's read as another. These have digits only in checked
+/// fields, and no note when they're clean.
+#[test]
+fn every_misread_digit_gets_a_note() {
+    let larger_card = "I<UTOERIKSSON<<ANNA<MARIA<<<<<<<<<<<\nD231458907UTO7408122F12041591020<<<5";
+    for scan in [PASSPORT, CARD, larger_card] {
+        let has_note = |scan: &str| !only_row(scan).ends_with(",\"\"");
+        assert!(!has_note(scan), "{scan}");
+        for (at, digit) in scan.match_indices(|char: char| char.is_ascii_digit()) {
+            for other in ('0'..='9').filter(|other| !digit.starts_with(*other)) {
+                let misread = format!("{}{other}{}", &scan[..at], &scan[at + 1..]);
+                assert!(has_note(&misread), "no note for\n{misread}");
+            }
+        }
+    }
+}
+
 #[test]
 fn unknown_parts_of_a_birth_date_and_blind_spots_are_shown() {
     let visa = "V<UTOERIKSSON<<ANNA<MARIA<<<<<<<<<<<\n600000000 2 D<< 74<<<<1 < 1204159 <<<<<<<<";
