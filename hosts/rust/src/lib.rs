@@ -2,7 +2,7 @@
 //! value, and the last column says what a person should compare with the image.
 use stet_passport_lines::{
     read_document, stet, BirthDate, Document, Field, NameReading, ReadingBirthDate, ReadingDate,
-    ReadingSex, ReadingText, Sex, Swap, TimeDate,
+    ReadingListText, ReadingSex, ReadingText, Sex, Swap, TimeDate,
 };
 
 const HEADER: &str = "scan,surname,given names,nationality,born,sex,number,issuer,expires,notes\n";
@@ -99,6 +99,10 @@ fn row(document: &Document) -> ([String; 8], Vec<String>) {
             TimeDate::to_string
         ),
     ];
+    // The optional data has no cell, but on a card, guessing at it can hide a wrong number or date.
+    if let ReadingListText::Ambiguous(_) = document.optional_data {
+        notes.push("a check digit fails, perhaps in the optional data".to_string());
+    }
     notes.extend(
         document
             .repairs
