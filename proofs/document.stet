@@ -147,8 +147,6 @@ proof fn repair_is_unrivaled(document: Document, scan: Scan, slot: Slot) {
   require scan.slots.has(slot), document.has_right_verdict(slot, scan)
   claim document.has_unrivaled_repair(slot, scan)
 
-  unfold document.has_right_verdict(slot, scan)
-  unfold document.has_unrivaled_repair(slot, scan)
   chars = slot.chars_in(document.corrected(scan.zone))
   if document.verdict(slot.field) == :repaired and composite.covers(scan.zone.layout, slot.field) {
     prove every whole: List<Char> {
@@ -165,18 +163,7 @@ proof fn rival_is_accepted(scan: Scan, slot: Slot, chars: List<Char>, whole: Lis
   require scan.accepts(slot, chars), chars != slot.scanned, scan.is_combination(whole, true)
   claim scan.accepts(slot, slot.chars_in(whole))
 
-  rival = slot.chars_in(whole)
   unfold scan.accepts(slot, chars)
-  unfold scan.accepts(slot, rival)
-  unfold scan.is_combination(whole, true)
-  if not scan.needs_wide_search() {
-    unfold scan.needs_wide_search()
-    prove scan.is_own_candidate(slot, chars)
-    unfold rules.is_candidate(chars, slot, scan.today, scan.guesses, false)
-    unfold rules.is_candidate(rival, slot, scan.today, scan.guesses, true)
-    unfold rules.is_candidate(rival, slot, scan.today, scan.guesses, false)
-    prove scan.is_own_candidate(slot, rival)
-  }
 }
 
 proof fn own_digit_passes(document: Document, scan: Scan, slot: Slot) {

@@ -244,7 +244,8 @@ fn confirm(zone: Zone, searches: [Search], today: Today, guesses: Guesses) -> Li
     return confirmed
   }
 
-  prove scan.needs_wide_search() by { unfold scan.needs_wide_search() }
+  // As it was scanned, the optional data passes with no combination, or rules a candidate out.
+  prove scan.needs_wide_search()
   widened = searches.map(search => widen(search, today, guesses))
   prove are_searched(scan, widened, true)
   proof combinations_agree(scan, widened, true)

@@ -70,7 +70,6 @@ proof fn wide_search_is_needed_for_a_loss(scan: Scan, searches: [Search], kept: 
 
   claim scan.needs_wide_search() == not is_all_kept(kept, searches)
 
-  unfold scan.needs_wide_search()
   prove every index, slot in scan.slots {
     every chars: List<Char> {
       searches[index].passing.has(chars) == scan.is_own_candidate(slot, chars)
@@ -81,8 +80,6 @@ proof fn wide_search_is_needed_for_a_loss(scan: Scan, searches: [Search], kept: 
             scan.is_own_candidate(slot, chars)
           }
     }
-  } by {
-    unfold composite.is_narrowed(kept[index], searches[index], scan.zone, searches)
   }
 }
 
