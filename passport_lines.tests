@@ -140,6 +140,68 @@ test "a card's optional data is verified or repaired by the composite digit" {
   expect scanned(card.replace("O407", "O4O7")).optional_data == :repaired(["", "407"])
 }
 
+const sound_card = """
+  I<UTO533401372059150070270<<<<
+  8803115M3106028UTO<<<<<<<<<<<6
+  SMITH<<JOHN<<<<<<<<<<<<<<<<<<<
+  """
+
+const card_expiry = Date { year: 2031, month: 6, day: 2 }
+
+fn expect_unconfirmed(card: Document, birth_year: Int) {
+  expect card.birth_date == :unconfirmed([BirthDate { year: birth_year, month: 3, day: 11 }])
+  expect card.number == :unconfirmed(["533401372"])
+  expect card.expiry_date == :unconfirmed([card_expiry])
+}
+
+test "a guess at a card's optional data doesn't verify a wrong birth date" {
+  scan = sound_card.replace("880311", "000311")
+  for guesses in 0..=2 {
+    expect_unconfirmed(read_document(scan, today, guesses), 2000)
+  }
+
+  expect scanned(scan).optional_data == :repaired(["59150Q70270", ""])
+  expect described(scanned(scan).repairs) == ["optional_data 1:21 0>Q"]
+  wider = read_document(scan, today, 2)
+  expect wider.optional_data is :ambiguous(_) and wider.repairs == []
+}
+
+test "a guess at a larger card's optional data doesn't verify one either" {
+  card = scanned("I<UTOSMITH<<JOHN<<<<<<<<<<<<<<<<<<<<\n5334013720UTO0003115M310602859150071")
+  expect_unconfirmed(card, 2000)
+  expect card.optional_data == :repaired(["5915O07"])
+  expect described(card.repairs) == ["optional_data 2:33 0>O"]
+}
+
+test "a card's number is repaired if its optional data passes as it was scanned" {
+  expect scanned(sound_card).number == :verified("533401372")
+  card = scanned(sound_card.replace("533401", "5334O1"))
+  expect card.number == :repaired("533401372") and described(card.repairs) == ["number 1:10 O>0"]
+  expect card.birth_date == :verified(BirthDate { year: 1988, month: 3, day: 11 })
+  expect card.expiry_date == :verified(card_expiry)
+  expect card.optional_data == :verified(["59150070270", ""])
+}
+
+test "a card's number isn't repaired if its optional data needs a guess too" {
+  card = scanned(sound_card.replace("533401", "5334O1").replace("5915", "S915"))
+  expect_unconfirmed(card, 1988)
+  expect card.optional_data
+    == :ambiguous([["59150070270", ""], ["S9150D70270", ""], ["S9150070Z70", ""]])
+  expect card.repairs == []
+}
+
+test "a number that a guess at the optional data leaves unconfirmed has no blind spots" {
+  scan = sound_card.replace("5334013720", "6334013727").replace("<6", "<2")
+  expect described(scanned(scan).blind_spots) == ["number 1:6 6>G"]
+  card = scanned(scan.replace("5915", "S915"))
+  expect card.number == :unconfirmed(["633401372"]) and card.blind_spots == []
+}
+
+test "a guess at the optional data doesn't keep the composite digit from being repaired" {
+  card = scanned(sound_card.replace("880311", "000311").replace("<6", "<G"))
+  expect described(card.repairs) == ["optional_data 1:21 0>Q", "composite_digit 2:30 G>6"]
+}
+
 test "a card's number can run on into its optional data" {
   card = scanned(each(specimens.td1_long_number, specimens.td2_long_number))
   expect card.number == :verified("D23145890734")

@@ -45,6 +45,19 @@ fn a_card_that_fails_its_composite_digit_has_a_note() {
     );
 }
 
+#[test]
+fn a_guess_at_the_optional_data_leaves_the_number_and_dates_out() {
+    let card = "I<UTO533401372059150070270<<<<\n\
+                0003115M3106028UTO<<<<<<<<<<<6\n\
+                SMITH<<JOHN<<<<<<<<<<<<<<<<<<<";
+    assert_eq!(
+        only_row(card),
+        "1,SMITH,JOHN,UTO,,M,,UTO,,\"birth date is unconfirmed as 2000-03-11; \
+         number is unconfirmed as 533401372; expiry date is unconfirmed as 2031-06-02; \
+         0 at 1:21 repaired to Q\""
+    );
+}
+
 /// A check digit notices any one digit that's read as another. These have digits only in checked
 /// fields, and no note when they're clean.
 #[test]
