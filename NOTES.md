@@ -37,6 +37,8 @@
 4. A name is never reported as verified.
 5. A name that fills its field is marked as possibly cut short.
 6. No scan, however garbled, crashes the reader or makes it search without bound.
+7. A card's number or date is verified or repaired only if the composite digit passes with the optional
+   data just as it was scanned.
 
 ## Other rules
 - A birth date is in the latest century that doesn't put it after today, so a holder who is 100 or

@@ -127,6 +127,28 @@ spec fn Document.has_all_checked(self) -> Bool {
     and @is_checked(:optional_data)
 }
 
+spec fn Document.has_number_or_date_checked(self) -> Bool {
+  @is_checked(:number) or @is_checked(:birth_date) or @is_checked(:expiry_date)
+}
+
+// Whether a whole zone passes the composite digit, with the optional data just as it was scanned,
+// each verified or repaired field as it's returned, and a candidate in each of the others.
+spec fn Document.is_confirmed_by(self, whole: [Char], scan: Scan) -> Bool {
+  opaque
+
+  composite.passes(scan.zone.layout, whole) and every slot in scan.slots {
+    if slot.field == :optional_data {
+      slot.chars_in(whole) == slot.scanned
+    } else if @is_checked(slot.field) {
+      slot.chars_in(whole) == slot.chars_in(@corrected(scan.zone))
+    } else if composite.covers(scan.zone.layout, slot.field) {
+      scan.is_own_candidate(slot, slot.chars_in(whole))
+    } else {
+      true
+    }
+  }
+}
+
 // Whether a field that's verified or repaired ends in its check digit, if it has one of its own. A
 // long number's leaves out the mark, and a blank personal number needs none.
 spec fn Document.passes_own_digit(self, slot: Slot, zone: Zone) -> Bool {

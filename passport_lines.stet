@@ -93,6 +93,11 @@ export fn read_document(scan: Str, today: Today, max_guesses: Guesses) -> Docume
     composite.passes(given.zone.layout, result.corrected(given.zone))
   }
 
+  // Rule 7. A guess at the optional data never makes a card's number or dates look sound.
+  claim if succeeds and given.zone.layout is :td1 | :td2 and result.has_number_or_date_checked() {
+    any whole: List<Char> { result.is_confirmed_by(whole, given) }
+  }
+
   // Rules 4 and 5. NameReading has no case for verified, and mending never hides a full field.
   claim if succeeds {
     every slot in given.slots {

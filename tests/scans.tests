@@ -134,6 +134,36 @@ test "a number with no more look-alikes than guesses is never wrongly repaired" 
   }
 }
 
+test "a number or a date that only the composite digit shows to be wrong is unconfirmed" (
+  seed: u64,
+  guesses: Guesses,
+) {
+  var rng = random.new(seed)
+  for _ in 0..20 {
+    issued = issuer.issue(edit rng)
+    other = issuer.issue(edit rng)
+    (to, from) = match rng.below(3) {
+      0 => (issued.number_at, other.number_at)
+      1 => (issued.born_at, other.born_at)
+      else => (issued.expires_at, other.expires_at)
+    }
+
+    // Another document's field passes its own digit, as a badly misread one may.
+    if issued.composite_at.is_empty() or from.size != to.size { continue }
+    var chars = copy issued.chars
+    for index, at in to { chars[at] = other.chars[from[index]] }
+    document = read_document(issued.lines(chars), today, guesses)
+    digit = issuer.check_digit(issued.composite_text(chars))
+    if issuer.text_at(chars, issued.composite_at) == digit {
+      expect document.number is :verified(_)
+      expect document.birth_date is :verified(_) and document.expiry_date is :verified(_)
+    } else {
+      expect document.number is :unconfirmed([_])
+      expect document.birth_date is :unconfirmed([_]) and document.expiry_date is :unconfirmed([_])
+    }
+  }
+}
+
 test "making the listed repairs gives the same values, and leaves nothing to repair" (
   seed: u64,
   guesses: Guesses,
