@@ -13,12 +13,6 @@
   the optional data then looks like more of the number. It's usually unreadable, which leaves the dates
   unconfirmed. Repairing it would need a search over where the two fields meet. A number that really
   has a K after its tenth character is sometimes left unreadable for the same reason.
-- **Should a card's number and dates be verified when only a guess at its optional data makes the
-  composite digit pass?** Today they are, since the optional data is the likeliest to be misread. But
-  rule 2 then rests on that guess. With 11 digits of optional data, the composite digit caught 57% of
-  wrong birth dates that passed their own digit with no guesses allowed, 35% with one and 9% with two.
-  The only sign is that the optional data is repaired or ambiguous. The alternative is to call them
-  unconfirmed, so that a person looks at every card with a look-alike in its optional data.
 - **Should two look-alikes that cancel out be a blind spot?** Today they aren't, so XY1002345 read as
   XY1OO2345 is verified with no warning. When every 0 was read as O in numbers with two zeros or more,
   22% were verified, and 5% wrongly repaired. Listing such pairs would flag many clean numbers too.
@@ -56,6 +50,8 @@
   fails, or one of those is unreadable, none of them is verified or repaired.
 - A card's optional data has only the composite digit, and is guessed at when that can't otherwise pass,
   or would rule out one of a long number's candidates.
+- If the composite digit passes only with such a guess, the number and both dates are unconfirmed. The
+  optional data is repaired or ambiguous, and a look-alike in the composite digit is still repaired.
 - Spaces, blank lines and a byte order mark at the very start are dropped, and aren't listed as repairs.
   A line of the wrong length is refused, even if only its padding seems to be off.
 - A card's number that runs on into the optional data is returned whole. A filler inside a number is

@@ -54,8 +54,15 @@ proof fn document_is_right(document: Document, found: [Finding], scan: Scan) {
     composite.passes(scan.zone.layout, document.corrected(scan.zone))
   }
 
+  claim if scan.zone.layout is :td1 | :td2 and document.has_number_or_date_checked() {
+    any whole: List<Char> { document.is_confirmed_by(whole, scan) }
+  }
+
   repairs_are_look_alikes(document, found, scan)
   if document.has_all_checked() { composite_digit_passes(document, found, scan) }
+  if scan.zone.layout is :td1 | :td2 and document.has_number_or_date_checked() {
+    card_is_confirmed(document, found, scan)
+  }
 }
 
 proof fn accepted_has_only_look_alikes(scan: Scan, slot: Slot, chars: List<Char>) {
@@ -275,6 +282,105 @@ proof fn composite_digit_passes(document: Document, found: [Finding], scan: Scan
     } by {
       combination_is_corrected(document, found, scan, whole)
     }
+  }
+}
+
+// Optional data that has a look-alike is already of the right form, so it's never searched alone.
+proof fn free_text_is_as_scanned(scan: Scan, slot: Slot, chars: List<Char>) {
+  require slot.format == :free_text, scan.is_own_candidate(slot, chars)
+  claim chars == slot.scanned
+
+  unfold rules.is_candidate(chars, slot, scan.today, scan.guesses, false)
+  prove candidates.has_only_look_alikes(chars, slot.scanned)
+  prove every at in 0..chars.size { chars[at] is '0'..='9' | 'A'..='Z' | '<' }
+  prove every at in 0..chars.size { slot.scanned[at] is '0'..='9' | 'A'..='Z' | '<' }
+}
+
+// A zone that passes without a guess is still among those that pass when guesses are tried.
+proof fn wide_search_keeps(scan: Scan, whole: List<Char>) {
+  require scan.is_combination(whole, false)
+  claim scan.is_combination(whole, true)
+
+  unfold scan.is_combination(whole, false)
+  unfold scan.is_combination(whole, true)
+  prove every slot in scan.slots {
+    if composite.covers(scan.zone.layout, slot.field) {
+      rules.is_candidate(slot.chars_in(whole), slot, scan.today, scan.guesses, true)
+    }
+  } by {
+    own_candidate_is_wide(scan, slot, slot.chars_in(whole))
+  }
+}
+
+proof fn own_candidate_is_wide(scan: Scan, slot: Slot, chars: List<Char>) {
+  require scan.is_own_candidate(slot, chars)
+  claim rules.is_candidate(chars, slot, scan.today, scan.guesses, true)
+
+  unfold rules.is_candidate(chars, slot, scan.today, scan.guesses, false)
+  unfold rules.is_candidate(chars, slot, scan.today, scan.guesses, true)
+  if slot.format == :free_text {
+    free_text_is_as_scanned(scan, slot, chars)
+    candidates.scan_is_allowed(chars, formats.kinds(:free_text, chars.size), scan.guesses)
+  }
+}
+
+proof fn combination_confirms(document: Document, scan: Scan, whole: List<Char>) {
+  require scan.has_all_fields(), scan.zone.layout is :td1 | :td2
+  require every slot in scan.slots { document.has_right_verdict(slot, scan) }
+  require scan.is_combination(whole, false)
+  claim document.is_confirmed_by(whole, scan)
+
+  wide_search_keeps(scan, whole)
+  unfold scan.is_combination(whole, false)
+  unfold document.is_confirmed_by(whole, scan)
+  prove every slot in scan.slots {
+    if slot.field == :optional_data { slot.chars_in(whole) == slot.scanned }
+  } by {
+    unfold slot.is_in(scan.zone)
+    free_text_is_as_scanned(scan, slot, slot.chars_in(whole))
+  }
+
+  prove every slot in scan.slots {
+    if document.is_checked(slot.field) {
+      slot.chars_in(whole) == slot.chars_in(document.corrected(scan.zone))
+    }
+  } by {
+    unfold document.has_right_verdict(slot, scan)
+    unfold scan.accepts(slot, slot.chars_in(whole))
+    prove scan.accepts(slot, slot.chars_in(whole))
+  }
+}
+
+proof fn card_is_confirmed(document: Document, found: [Finding], scan: Scan) {
+  require are_right(found, scan), scan.has_all_fields()
+  require found.map(finding => finding.slot) == scan.slots
+  require every finding in found { document.shows(finding, scan.today) }
+  require are_repairs_of(document.repairs, found, scan.zone.layout)
+  require scan.zone.layout is :td1 | :td2, document.has_number_or_date_checked()
+  claim any whole: List<Char> { document.is_confirmed_by(whole, scan) }
+
+  prove every index, slot in scan.slots { document.has_right_verdict(slot, scan) } by {
+    field_is_right(document, found, scan, found[index])
+  }
+
+  field: Field = if document.is_checked(:number) {
+    :number
+  } else if document.is_checked(:birth_date) {
+    :birth_date
+  } else {
+    :expiry_date
+  }
+
+  if scan.slots.first_where(slot => slot.field == field) is some(slot) {
+    unfold document.has_right_verdict(slot, scan)
+    unfold scan.accepts(slot, slot.chars_in(document.corrected(scan.zone)))
+  }
+
+  prove scan.passes_without_guess()
+  prove every whole: List<Char> {
+    if scan.is_combination(whole, false) { document.is_confirmed_by(whole, scan) }
+  } by {
+    combination_confirms(document, scan, whole)
   }
 }
 

@@ -143,6 +143,17 @@ pub spec fn is_allowed(chars: [Char], scanned: [Char], kinds: [Kind], guesses: I
     and is_allowed(chars[..last], scanned[..last], kinds[..last], guesses - cost)
 }
 
+// A scan that fits its kinds takes no guess.
+pub proof fn scan_is_allowed(scanned: [Char], kinds: [Kind], guesses: Int) {
+  require guesses >= 0, kinds.size == scanned.size
+  require every at in 0..scanned.size { fits(kinds[at], scanned[at]) }
+  decreases scanned.size
+  claim is_allowed(scanned, scanned, kinds, guesses)
+
+  last = scanned.size - 1
+  if last >= 0 { scan_is_allowed(scanned[..last], kinds[..last], guesses) }
+}
+
 // Whether each character is the scanned one, or a look-alike of it.
 pub spec fn has_only_look_alikes(chars: [Char], scanned: [Char]) -> Bool {
   chars.size == scanned.size and every at in 0..chars.size {

@@ -23,6 +23,15 @@ pub data Swap { field: Field, line: Size, column: Size, scanned: Char, replaceme
 // Whether a field's candidates have passed check digits.
 type Check = no_digit | passed | composite_failed
 
+// The candidates that the composite check has kept, and whether it passes only with a guess at a
+// card's optional data.
+data Confirmation { kept: List<Search>, needs_guess: Bool }
+
+// A guess can make almost any number or date pass, so it confirms none of them.
+fn Confirmation.holds_for(self, field: Field) -> Bool {
+  not @needs_guess or field is not :number | :birth_date | :expiry_date
+}
+
 pub fn of(zone: Zone, today: Today, guesses: Guesses) -> List<Finding> {
   spec scan = Scan { zone, slots: slots.of(zone), today, guesses }
 
@@ -34,12 +43,17 @@ pub fn of(zone: Zone, today: Today, guesses: Guesses) -> List<Finding> {
   prove identical(searches.map(search => search.slot), all)
   prove scan.has_all_fields() and are_searched(scan, searches, false)
   confirmed = confirm(zone, searches, today, guesses)
-  found = (confirmed else searches).map(
-    search => finding_from(search, zone.layout, confirmed is not none)
-  )
+  found = List.filled_by(searches.size, index => {
+    if confirmed is some(passed) and passed.holds_for(all[index].field) {
+      finding_from(passed.kept[index], zone.layout, true)
+    } else {
+      finding_from(searches[index], zone.layout, false)
+    }
+  })
+
   prove every index, finding in found { finding.is_right(scan) } by {
-    if confirmed is some(kept) {
-      confirmed_is_right(scan, kept[index], finding)
+    if confirmed is some(passed) and passed.holds_for(all[index].field) {
+      confirmed_is_right(scan, passed.kept[index], finding)
     } else {
       unconfirmed_is_right(scan, searches[index], finding)
     }
@@ -216,14 +230,17 @@ fn search_look_alikes(slot: Slot, today: Today, guesses: Guesses) -> Search {
 // Applies the composite check. It's the only check on a card's optional data, so that's taken as
 // it was scanned only if the check then rules nothing out. Otherwise the optional data may be
 // what's misread, and mustn't decide among another field's candidates.
-fn confirm(zone: Zone, searches: [Search], today: Today, guesses: Guesses) -> List<Search>? {
+fn confirm(zone: Zone, searches: [Search], today: Today, guesses: Guesses) -> Confirmation? {
   spec scan = Scan { zone, slots: searches.map(search => search.slot), today, guesses }
 
   proved require scan.has_all_fields() and are_searched(scan, searches, false)
-  claim if result is some(kept) {
-    kept.size == searches.size and every index, search in kept {
-      search.slot == searches[index].slot and is_confirmed(scan, search)
-    }
+  claim if result is some(passed) {
+    passed.kept.size == searches.size
+      and passed.needs_guess == not scan.passes_without_guess()
+      and every index, search in passed.kept {
+        search.slot == searches[index].slot
+          and (is_confirmed(scan, search) or not scan.may_confirm(search.slot))
+      }
   } else {
     every slot in scan.slots {
       if composite.covers(zone.layout, slot.field) { scan.accepts_nothing(slot) }
@@ -236,12 +253,13 @@ fn confirm(zone: Zone, searches: [Search], today: Today, guesses: Guesses) -> Li
   proof if as_scanned is some(kept) { wide_search_is_needed_for_a_loss(scan, searches, kept) }
   if as_scanned is some(confirmed) and keeps_every_candidate(confirmed, searches) {
     prove every index, search in confirmed {
-      search.slot == searches[index].slot and is_confirmed(scan, search)
+      search.slot == searches[index].slot
+        and (is_confirmed(scan, search) or not scan.may_confirm(search.slot))
     } by {
       narrowed_is_confirmed(scan, searches, index, search, false)
     }
 
-    return confirmed
+    return Confirmation { kept: confirmed, needs_guess: false }
   }
 
   // As it was scanned, the optional data passes with no combination, or rules a candidate out.
@@ -252,13 +270,14 @@ fn confirm(zone: Zone, searches: [Search], today: Today, guesses: Guesses) -> Li
   confirmed = composite.narrow(zone, widened)
   proof if confirmed is some(kept) {
     prove every index, search in kept {
-      search.slot == searches[index].slot and is_confirmed(scan, search)
+      search.slot == searches[index].slot
+        and (is_confirmed(scan, search) or not scan.may_confirm(search.slot))
     } by {
       narrowed_is_confirmed(scan, widened, index, search, true)
     }
   }
 
-  confirmed
+  Confirmation { kept: try confirmed, needs_guess: as_scanned is none }
 }
 
 fn keeps_every_candidate(kept: [Search], searches: [Search]) -> Bool {

@@ -13,6 +13,10 @@ pub type Sex = female | male | unspecified
 
 // The kind of character that each position of a field holds.
 pub fn kinds(format: Format, size: Size) -> List<Kind> {
+  require size <= candidates.max_size
+  claim never panics
+  claim terminates
+
   List.filled_by(size, index => {
     is_last = index == size - 1
     match format {
@@ -53,7 +57,7 @@ pub fn passes(format: Format, chars: [Char], today: Today) -> Bool {
     :sex => sex(chars) is not none
     :expiry_date => expiry_date(chars, today) is not none
     :personal_number => personal_number(chars) is not none
-    :free_text => free_text(chars) is not none
+    :free_text => is_free_text(chars)
     :digit => chars is ['0'..='9']
   }
 }
@@ -118,6 +122,8 @@ fn personal_number(chars: [Char]) -> Text? {
 
 // A filler inside the text stands for a space or a punctuation mark, and is kept.
 fn free_text(chars: [Char]) -> Text? {
-  if not chars.all(char => char is '0'..='9' | 'A'..='Z' | '<') { return none }
+  if not is_free_text(chars) { return none }
   Text.from_chars(chars).trim_chars("<")
 }
+
+fn is_free_text(chars: [Char]) -> Bool { chars.all(char => char is '0'..='9' | 'A'..='Z' | '<') }

@@ -26,7 +26,17 @@ pub spec fn Scan.accepts(self, slot: Slot, chars: [Char]) -> Bool {
 
   if not composite.covers(@zone.layout, slot.field) { return @is_own_candidate(slot, chars) }
 
-  @is_in_combination(slot, chars, @needs_wide_search())
+  @may_confirm(slot) and @is_in_combination(slot, chars, @needs_wide_search())
+}
+
+// Only optional data as it was scanned can confirm a number or a date.
+pub spec fn Scan.may_confirm(self, slot: Slot) -> Bool {
+  slot.field is not :number | :birth_date | :expiry_date or @passes_without_guess()
+}
+
+// Whether the composite digit can pass with no guess at a card's optional data.
+pub spec fn Scan.passes_without_guess(self) -> Bool {
+  any whole: List<Char> { @is_combination(whole, false) }
 }
 
 pub spec fn Scan.accepts_only(self, slot: Slot, chars: [Char]) -> Bool {
@@ -73,7 +83,7 @@ pub spec fn Scan.is_combination(self, whole: [Char], is_wide: Bool) -> Bool {
 pub spec fn Scan.needs_wide_search(self) -> Bool {
   opaque
 
-  not (any whole: List<Char> { @is_combination(whole, false) }) or any slot in @slots {
+  not @passes_without_guess() or any slot in @slots {
     composite.covers(@zone.layout, slot.field) and any chars: List<Char> {
       @is_own_candidate(slot, chars) and not @is_in_combination(slot, chars, false)
     }

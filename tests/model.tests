@@ -188,7 +188,8 @@ fn readings(issued: Issued, parts: [Part], guesses: Int) -> List<Reading<Text>> 
   fields = parts.map(part => part.passing(guesses))
   var found = combinations(issued, parts, fields)
   numbers = Set.of(found.map(each => each[Int(Field.number)]))
-  is_in_doubt = found.is_empty() or numbers.size < fields[Int(Field.number)].size
+  fails_as_scanned = found.is_empty()
+  is_in_doubt = fails_as_scanned or numbers.size < fields[Int(Field.number)].size
   if is_in_doubt and issued.layout is :td1 | :td2 {
     var widened = copy fields
     widened[Int(Field.optional_data)] = parts[Int(Field.optional_data)].variants(guesses)
@@ -197,11 +198,14 @@ fn readings(issued: Issued, parts: [Part], guesses: Int) -> List<Reading<Text>> 
 
   parts.map(part => {
     own = fields[Int(part.field)]
-    is_checked = is_covered(issued, part) or part.field is :number | :birth_date | :expiry_date
-    left = if is_covered(issued, part) {
-      Set.of(found.map(each => each[Int(part.field)])).keys()
-    } else {
+    is_number_or_date = part.field is :number | :birth_date | :expiry_date
+    is_checked = is_covered(issued, part) or is_number_or_date
+    left: List<Text> = if not is_covered(issued, part) {
       own
+    } else if is_number_or_date and fails_as_scanned {
+      []
+    } else {
+      Set.of(found.map(each => each[Int(part.field)])).keys()
     }
 
     match left {

@@ -164,6 +164,15 @@ test "a number or a date that only the composite digit shows to be wrong is unco
   }
 }
 
+// Whether a field was unconfirmed, and some of the candidates that it listed now pass.
+fn becomes_confirmed<T: Equal>(before: Reading<T>, after: Reading<T>) -> Bool {
+  before is :unconfirmed(listed) and match after {
+    :verified(value) | :repaired(value) => listed.has(value)
+    :ambiguous(values) => values.all(value => listed.has(value))
+    else => false
+  }
+}
+
 test "making the listed repairs gives the same values, and leaves nothing to repair" (
   seed: u64,
   guesses: Guesses,
@@ -187,13 +196,21 @@ test "making the listed repairs gives the same values, and leaves nothing to rep
     }
 
     second = read_document(issued.lines(chars), today, guesses)
-    expect second.repairs == []
     expect second.name == first.name and second.sex == first.sex
     expect second.document_code == first.document_code
     expect second.issuing_state == first.issuing_state and second.nationality == first.nationality
-    expect second.number.settled() == first.number.settled()
-    expect second.birth_date.settled() == first.birth_date.settled()
-    expect second.expiry_date.settled() == first.expiry_date.settled()
+    if issued.layout is :td1 | :td2 and first.optional_data is :repaired(_) {
+      // The number and dates were left alone, until the guess became part of the scan.
+      expect second.repairs.all(repair => repair.field is :number | :birth_date | :expiry_date)
+      expect becomes_confirmed(first.number, second.number)
+      expect becomes_confirmed(first.birth_date, second.birth_date)
+      expect becomes_confirmed(first.expiry_date, second.expiry_date)
+    } else {
+      expect second.repairs == []
+      expect second.number.settled() == first.number.settled()
+      expect second.birth_date.settled() == first.birth_date.settled()
+      expect second.expiry_date.settled() == first.expiry_date.settled()
+    }
 
     // A long number's other candidates can put the optional data in doubt, in just one of the
     // scans.
@@ -201,7 +218,8 @@ test "making the listed repairs gives the same values, and leaves nothing to rep
     expect after.settled() == before.settled()
       or issued.number.size > 9 and match first.number {
         :repaired(_) => before is :ambiguous(all) and after is :verified(value) and all.has(value)
-        :ambiguous(_) => before is :repaired(value) and after is :ambiguous(all) and all.has(value)
+        :unconfirmed([_, _, ..]) =>
+          before is :repaired(value) and after is :ambiguous(all) and all.has(value)
         else => false
       }
   }

@@ -96,7 +96,8 @@ proof fn narrowed_is_confirmed(
   require is_wide == scan.needs_wide_search(), 0 <= index < searches.size
   require any whole: List<Char> { scan.is_combination(whole, is_wide) }
   require composite.is_narrowed(kept, searches[index], scan.zone, searches)
-  claim kept.slot == searches[index].slot and is_confirmed(scan, kept)
+  claim kept.slot == searches[index].slot
+  claim if scan.may_confirm(kept.slot) { is_confirmed(scan, kept) }
 
   slot = searches[index].slot
   unfold composite.is_narrowed(kept, searches[index], scan.zone, searches)
@@ -139,7 +140,7 @@ proof fn confirmed_is_right(scan: Scan, search: Search, finding: Finding) {
 proof fn unconfirmed_is_right(scan: Scan, search: Search, finding: Finding) {
   require search.slot.is_in(scan.zone), is_searched(search, scan.today, scan.guesses, false)
   require if composite.covers(scan.zone.layout, search.slot.field) {
-    scan.accepts_nothing(search.slot)
+    scan.accepts_nothing(search.slot) or not scan.may_confirm(search.slot)
   }
 
   require is_judged(finding, search, scan.zone.layout, false)

@@ -99,7 +99,7 @@ fn row(document: &Document) -> ([String; 8], Vec<String>) {
             TimeDate::to_string
         ),
     ];
-    // The optional data has no cell, but on a card, guessing at it can hide a wrong number or date.
+    // The optional data has no cell, but a doubt about it may be why other cells are empty.
     if let ReadingListText::Ambiguous(_) = document.optional_data {
         notes.push("a check digit fails, perhaps in the optional data".to_string());
     }

@@ -40,8 +40,9 @@ fn a_card_that_fails_its_composite_digit_has_a_note() {
     // The wrong date passes its own digit, and a guess at the optional data would hide it.
     assert_eq!(
         only_row(&CARD.replace("7408122F", "9008102F")),
-        "1,ERIKSSON,ANNA MARIA,UTO,1990-08-10,F,D23145890,UTO,2032-04-15,\
-         \"a check digit fails, perhaps in the optional data\""
+        "1,ERIKSSON,ANNA MARIA,UTO,,F,,UTO,,\"birth date is unconfirmed as 1990-08-10; \
+         number is unconfirmed as D23145890; expiry date is unconfirmed as 2032-04-15; \
+         a check digit fails, perhaps in the optional data\""
     );
 }
 

@@ -17,7 +17,7 @@ fn the_widest_search_fits_in_a_few_megabytes() {
     let card = limits
         .run(|| read_document(MOST_DOUBTFUL, &TODAY, 2))
         .unwrap();
-    assert!(matches!(card.number, ReadingText::Ambiguous(_)));
+    assert!(matches!(card.number, ReadingText::Unconfirmed(all) if all.len() > 1));
     assert!(matches!(card.optional_data, ReadingListText::Ambiguous(_)));
     assert_eq!(card.repairs, []);
 }
