@@ -304,3 +304,43 @@ test "a misreading that the check digits can't notice is listed as a blind spot"
 test "a 6 in a date or a check digit isn't a blind spot, and nor is one in an unchecked field" {
   expect scanned(each(specimens.td1, specimens.mrv_a)).blind_spots == []
 }
+
+fn with_first_line(first_line: Str) -> Text {
+  "{first_line.pad_end(44, '<')}\n5334013720UTO8803115M3106028<<<<<<<<<<<<<<04"
+}
+
+test "given names that join the surname have a blind spot, whatever the limit on guesses" {
+  passport = read_document(with_first_line("P<UTOSMITH<KJOHN<PAUL"), today, each(0, 1, 2))
+  expect passport.name
+    == :unchecked(Name { surname: "SMITH KJOHN PAUL", given_names: "", may_be_cut_short: false })
+  expect described(passport.blind_spots) == ["name 1:12 K><"] and passport.repairs == []
+}
+
+// The columns of the blind spots in a passport that has no repairs.
+fn blind_columns(first_line: Str) -> List<Int> {
+  passport = scanned(with_first_line(first_line))
+  expect passport.repairs == []
+  passport.blind_spots.map(spot => Int(spot.column))
+}
+
+test blind_columns {
+  "P<UTOERIKSSONK<ANNA"                          => [14]
+  "P<UTOSMITHKKJOHN"                             => [11, 12]
+  "P<UTOMALIK"                                   => [10]
+  "P<UTOSUKARNO"                                 => []
+  "P<D<<KRAUS"                                   => []
+  "P<UTOCLARK<<KATE"                             => []
+  "P<UTOSMITH<<JOHNK<PAUL"                       => []
+  "P<UTOSM1TH<KJ?HN"                             => []
+  "P<UTOWOLFESCHLEGELSTEINHAUSENBERGERDORFFWELK" => []
+}
+
+test "a name's blind spots are in reading order with the others, and its repairs are kept" {
+  card = scanned(
+    with_k_for_its_end("127", "6").replace("ERIKSSON<<ANNA<MARIA<<<<", "ER1KSSONK<ANNA<MARIA<<<K")
+  )
+  expect described(card.blind_spots) == ["number 1:20 K><", "name 3:9 K><"]
+  expect described(card.repairs) == ["name 3:3 1>I", "name 3:24 K><"]
+  passport = scanned(specimens.td3.replace("ERIKSSON<<", "ERIKSSON<K"))
+  expect described(passport.blind_spots) == ["name 1:15 K><", "optional_data 2:36 6>G"]
+}

@@ -86,6 +86,23 @@ fn unknown_parts_of_a_birth_date_and_blind_spots_are_shown() {
 }
 
 #[test]
+fn a_name_that_may_have_run_together_has_a_note() {
+    let row = |first_line: &str| {
+        only_row(&format!(
+            "{first_line:<<44}\n5334013720UTO8803115M3106028<<<<<<<<<<<<<<04"
+        ))
+    };
+    assert_eq!(
+        row("P<UTOSMITH<KJOHN<PAUL"),
+        "1,SMITH KJOHN PAUL,,UTO,1988-03-11,M,533401372,UTO,2031-06-02,\"K at 1:12 could be <\""
+    );
+    assert!(row("P<UTOSMITHKKJOHN").ends_with(",\"K at 1:11 could be <; K at 1:12 could be <\""));
+    for sound in ["P<UTOSUKARNO", "P<D<<KRAUS", "P<UTOCLARK<<KATE"] {
+        assert!(row(sound).ends_with(",\"\""), "{sound}");
+    }
+}
+
+#[test]
 fn a_repair_arrives_as_rust_values() {
     let passport = read_document(&PASSPORT.replace("902C3", "9O2C3"), &TODAY, 1).unwrap();
     assert_eq!(passport.number, ReadingText::Repaired("L898902C3".into()));
