@@ -28,7 +28,7 @@
 1. A checked field is repaired only when exactly one allowed candidate passes its checks.
 2. A field is called verified only if it's unchanged, and passes every check digit that covers it.
 3. Every character that's changed is listed as a repair, and is only ever swapped for a look-alike.
-4. A name is never reported as verified.
+4. A name is never reported as verified, and a warning never changes it.
 5. A name that fills its field is marked as possibly cut short.
 6. No scan, however garbled, crashes the reader or makes it search without bound.
 7. A card's number or date is verified or repaired only if the composite digit passes with the optional

@@ -280,6 +280,16 @@ fn Part.swap(self, issued: Issued, index: Int, replacement: Char) -> Swap {
 
 const blind_swaps = [('6', 'G'), ('G', '6'), ('K', '<')]
 
+// Each K that has a filler or another K beside it, in a name with no given names.
+fn doubtful_ks(name: Str) -> List<Int> {
+  (surname, given_names) = name.cut_text("<<")
+  if not is_blank(given_names else "") { return [] }
+  List.filled_by(surname.size, at => at).filter(at => {
+    ["<K", "KK"].any(pair => name[..at + 1].ends_with(pair))
+      or ["K<", "KK"].any(pair => name[at..].starts_with(pair))
+  })
+}
+
 fn expect_agreement(issued: Issued, chars: [Char], guesses: Guesses) {
   parts = parts_of(issued, chars)
   var expected = List<Text>(), repairs = List<Swap>(), blind_spots = List<Swap>()
@@ -287,6 +297,10 @@ fn expect_agreement(issued: Issued, chars: [Char], guesses: Guesses) {
     part = parts[field]
     if part.field != :composite_digit { expected.push(outcome(reading, text => part.value(text))) }
     text = reading.settled() else continue
+    if part.field == :name {
+      blind_spots.extend(doubtful_ks(text).map(at => part.swap(issued, at, '<')))
+    }
+
     for at, char in text.char_list() {
       if text[at] != part.scanned[at] { repairs.push(part.swap(issued, at, char)) }
       (_, twin) = blind_swaps.first_where(pair => pair.0 == char) else continue
@@ -357,6 +371,24 @@ test "the reader agrees with the model on the unchecked fields" (seed: u64, gues
     if rng.below(4) == 0 { chars[0] = issuer.misread(edit rng, chars[0]) }
     damage(edit rng, edit chars, [1, 2, 3, 4].list() + issued.nationality_at + issued.sex_at, 5)
     damage(edit rng, edit chars, issued.name_at, 4)
+    expect_agreement(issued, chars, guesses)
+  }
+}
+
+test "the reader agrees with the model on names with many Ks" (seed: u64, guesses: Guesses) {
+  var rng = random.new(seed)
+  for _ in 0..20 {
+    issued = issuer.issue(edit rng)
+    var chars = copy issued.chars
+
+    // Half fill their field, and the characters just outside it are drawn too.
+    (first, room) = (issued.name_at[0], issued.name_at.size)
+    size = if rng.below(2) == 0 { room + 1 } else { rng.below(room) }
+    for at in issued.name_at { chars[at] = '<' }
+    for at in first - 1..min(first + size, chars.size) {
+      chars[at] = Char("AAAA0KKK<"[rng.below(9)])
+    }
+
     expect_agreement(issued, chars, guesses)
   }
 }

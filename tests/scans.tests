@@ -164,6 +164,36 @@ test "a number or a date that only the composite digit shows to be wrong is unco
   }
 }
 
+test "misread fillers never lose the given names without a warning at each of the two" (
+  seed: u64,
+  guesses: Guesses,
+) {
+  var rng = random.new(seed)
+  for _ in 0..20 {
+    issued = issuer.issue(edit rng)
+    between = issued.name_at[issued.surname.size..issued.surname.size + 2]
+    var chars = copy issued.chars
+    for at in issued.name_at {
+      odds = if between.has(at) { 2 } else { 10 }
+      if chars[at] == '<' and rng.below(odds) == 0 { chars[at] = 'K' }
+    }
+
+    document = read_document(issued.lines(chars), today, guesses)
+    warned = document.blind_spots
+      .filter(spot => spot.field == :name and spot.replacement == '<')
+      .map(spot => issued.index_of(spot.line, spot.column))
+    if document.name is :unchecked(name) and name.given_names == "" {
+      expect between.all(at => chars[at] == '<' or warned.has(at))
+
+      // The warning leaves every K where it was scanned.
+      written = issuer.text_at(chars, issued.name_at)
+      expect name.surname == written.cut_text("<<").0.replace("<", " ").trim()
+    } else {
+      expect warned == []
+    }
+  }
+}
+
 // Whether a field was unconfirmed, and some of the candidates that it listed now pass.
 fn becomes_confirmed<T: Equal>(before: Reading<T>, after: Reading<T>) -> Bool {
   before is :unconfirmed(listed) and match after {
