@@ -16,9 +16,6 @@
 - **Should two look-alikes that cancel out be a blind spot?** Today they aren't, so XY1002345 read as
   XY1OO2345 is verified with no warning. When every 0 was read as O in numbers with two zeros or more,
   22% were verified, and 5% wrongly repaired. Listing such pairs would flag many clean numbers too.
-- **Should a K next to a name be flagged?** A filler that's read as K joins the name unless it's in the
-  padding, so `ERIKSSONK<ANNA` is the surname ERIKSSONK ANNA. It's unchecked, like every name, with no
-  other warning. Flagging it would flag every name that starts or ends with a K too.
 - **Do the crews carry documents that depart from this reading of Doc 9303?** These are from memory,
   and need real scans. A US resident's card has the code C1 or C2, which is repaired to CI or CZ. Some
   Belgian cards count the filler in a long number's check digit, so the number fails and is guessed
@@ -46,6 +43,8 @@
   Germany's is returned as `D`.
 - In a name, a digit becomes its likeliest letter (0 becomes O), and a K in the padding becomes `<`,
   whatever the limit on guesses. Any other letter in the padding makes the name unreadable.
+- In a name that's returned with no given names, a K that's directly before or after a filler or another
+  K is a blind spot, whatever the limit on guesses. Only neighbours inside the name field count.
 - The composite digit is one of the checks on the number, both dates and the optional data. If it
   fails, or one of those is unreadable, none of them is verified or repaired.
 - A card's optional data has only the composite digit, and is guessed at when that can't otherwise pass,

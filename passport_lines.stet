@@ -41,8 +41,9 @@ pub data Document {
   optional_data: Reading<List<Text>>,
   // Every character that was changed to get these values, in reading order.
   repairs: List<Swap>,
-  // Swaps in a verified or repaired field that weren't made, but that no check digit can rule out,
-  // such as G for a 6 in the number.
+  // Swaps that weren't made, but that no check digit can rule out, in reading order. Each is in a
+  // verified or repaired field, such as G for a 6 in the number, or is a filler for a K in a name
+  // that has no given names.
   blind_spots: List<Swap>,
 }
 

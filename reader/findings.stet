@@ -147,8 +147,13 @@ pub spec fn Finding.has_repair(self, layout: Layout, repair: Swap) -> Bool {
 pub spec fn Swap.position(self, layout: Layout) -> Int { (@line - 1) * layout.width + @column - 1 }
 
 // Lists the swaps that a checked field would pass just as well with. G and 6 count the same in
-// every check digit, and so do K and the filler.
+// every check digit, and so do K and the filler. A name's are the Ks that could hide given names.
 pub fn Finding.blind_spots(self, layout: Layout, today: Today) -> List<Swap> {
+  if @slot.field == :name {
+    name = @reading.settled() else return []
+    return names.doubtful_ks(name).map(index => swap_at(layout, @slot, index, '<'))
+  }
+
   :verified(chars) | :repaired(chars) = @reading else return []
   var spots = List<Swap>()
   for index, char in chars {

@@ -42,6 +42,24 @@ pub fn mended(scanned: [Char]) -> List<Char> {
   })
 }
 
+// Finds each K that may be half of the double filler after the surname. A name that has given names
+// is taken to have kept that.
+pub fn doubtful_ks(chars: [Char]) -> List<Size> {
+  claim every at in result { at < chars.size }
+
+  surname_end = double_filler(chars, 0)
+  if chars[surname_end..].any(char => char != '<') { return [] }
+  var found = List<Size>()
+  for at, char in chars {
+    if char != 'K' { continue }
+    if chars.get(at - 1) is some('<' | 'K') or chars.get(at + 1) is some('<' | 'K') {
+      found.push(at)
+    }
+  }
+
+  found
+}
+
 // Whether only look-alikes were swapped in, and only for a digit or for a K in the padding. So no
 // letter of the name itself is changed.
 pub spec fn is_mended(chars: [Char], scanned: [Char]) -> Bool {

@@ -109,11 +109,11 @@ fn row(document: &Document) -> ([String; 8], Vec<String>) {
             .iter()
             .map(|swap| describe(swap, "repaired to")),
     );
-    let in_number = document
+    let in_cells = document
         .blind_spots
         .iter()
-        .filter(|swap| swap.field == Field::Number);
-    notes.extend(in_number.map(|swap| describe(swap, "could be")));
+        .filter(|swap| matches!(swap.field, Field::Name | Field::Number));
+    notes.extend(in_cells.map(|swap| describe(swap, "could be")));
     (cells, notes)
 }
 
