@@ -1,25 +1,13 @@
 # Notes
 
 ## Open questions
-- **How many substitutions are allowed?** SPEC.md only says that they're bounded. A swap that a
-  position's type forces is free, and the caller allows 0, 1 or 2 guesses in each field on top.
-- **Is a repaired field safe to use without a look?** A check digit has ten values, so an error that
-  isn't a look-alike can be "repaired" into another wrong value. In random numbers of two letters and
-  seven digits, with one guess, that happened to 30% of those in which one digit was read as another.
-  Of those with one look-alike, 38% were rightly repaired, 46% were ambiguous, 16% were the blind spot
-  of G and 6, and none was wrongly repaired. So a repaired field is never called verified, and the
-  service decides whether a person looks. With no guesses allowed, such numbers are unreadable.
-- **Should a long number be repaired when the filler after it is read as K?** Today it isn't, since
-  the optional data then looks like more of the number. It's usually unreadable, which leaves the dates
-  unconfirmed. Repairing it would need a search over where the two fields meet. A number that really
-  has a K after its tenth character is sometimes left unreadable for the same reason.
-- **Should two look-alikes that cancel out be a blind spot?** Today they aren't, so XY1002345 read as
-  XY1OO2345 is verified with no warning. When every 0 was read as O in numbers with two zeros or more,
-  22% were verified, and 5% wrongly repaired. Listing such pairs would flag many clean numbers too.
-- **Do the crews carry documents that depart from this reading of Doc 9303?** These are from memory,
-  and need real scans. A US resident's card has the code C1 or C2, which is repaired to CI or CZ. Some
-  Belgian cards count the filler in a long number's check digit, so the number fails and is guessed
-  at. An expiry date of 991231, for "never", is read as 1999, and a birth date of 000000 as 2000.
+None. The owner has decided these, and README.md gives the limit that each one sets:
+- The caller allows 0, 1 or 2 guesses in each field, and a swap that a position's type forces is free.
+- A repaired field is never called verified. The service decides whether a person looks.
+- A long number whose ending filler was read as K isn't repaired.
+- Two look-alikes that cancel out aren't a blind spot.
+- No issuer's departure from Doc 9303 gets a special case until there are real scans of it. That covers
+  C1 and C2, Belgian long numbers, 991231 and 000000.
 
 ## Rules that must always hold
 1. A checked field is repaired only when exactly one allowed candidate passes its checks.

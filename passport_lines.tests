@@ -344,3 +344,20 @@ test "a name's blind spots are in reading order with the others, and its repairs
   passport = scanned(specimens.td3.replace("ERIKSSON<<", "ERIKSSON<K"))
   expect described(passport.blind_spots) == ["name 1:15 K><", "optional_data 2:36 6>G"]
 }
+
+test "two look-alikes that cancel out aren't a blind spot" {
+  visa = scanned(specimens.mrv_b.replace("L8988901C4", each("XY10023454", "XY1OO23454")))
+  expect visa.number is :verified(_) and visa.blind_spots == []
+}
+
+test "an issuer's departure from Doc 9303 has no special case" {
+  expect scanned(specimens.td1.replace("I<UTO", "C1UTO")).document_code == :unchecked("CI")
+  expect scanned(specimens.td1.replace("I<UTO", "C2UTO")).document_code == :unchecked("CZ")
+  visa = scanned(specimens.mrv_b.replace("4009078F9612109", "0000000F9912315"))
+  expect visa.birth_date == :verified(BirthDate { year: 2000, month: none, day: none })
+  expect visa.expiry_date == :verified(Date { year: 1999, month: 12, day: 31 })
+
+  // This long number's check digit counts the filler, as some Belgian ones do.
+  belgian = specimens.td1_long_number.replace("D23145890<7349", "397473794<7433")
+  expect scanned(belgian).number == :unreadable("397473794<7433")
+}
