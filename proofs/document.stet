@@ -176,9 +176,6 @@ proof fn rival_is_accepted(scan: Scan, slot: Slot, chars: List<Char>, whole: Lis
 proof fn own_digit_passes(document: Document, scan: Scan, slot: Slot) {
   require scan.slots.has(slot), slot.is_in(scan.zone), document.has_right_verdict(slot, scan)
   claim document.passes_own_digit(slot, scan.zone)
-
-  chars = slot.chars_in(document.corrected(scan.zone))
-  if document.is_checked(slot.field) { accepted_has_only_look_alikes(scan, slot, chars) }
 }
 
 proof fn name_is_right(document: Document, found: [Finding], scan: Scan, finding: Finding) {
@@ -222,7 +219,6 @@ proof fn covered_field_is_corrected(
   corrected_has_the_finding(document, found, scan, finding)
   prove scan.accepts(slot, slot.chars_in(whole))
 
-  unfold finding.is_right(scan)
   if slot.field == :composite_digit {
     if finding.reading is :ambiguous(all) { digit_has_one_candidate(scan, slot, all[0], all[1]) }
   }
@@ -256,9 +252,6 @@ proof fn combination_is_corrected(
     if scan.slots.first_where(slot => slot.field == slots.field_at(zone, at)) is some(slot) {
       unfold slot.is_in(zone)
       prove slot.positions.has(at)
-      if slot.positions.find(at) is some(index) {
-        prove slot.chars_in(corrected)[index] == slot.chars_in(whole)[index]
-      }
     }
   }
 
@@ -289,11 +282,6 @@ proof fn composite_digit_passes(document: Document, found: [Finding], scan: Scan
 proof fn free_text_is_as_scanned(scan: Scan, slot: Slot, chars: List<Char>) {
   require slot.format == :free_text, scan.is_own_candidate(slot, chars)
   claim chars == slot.scanned
-
-  unfold rules.is_candidate(chars, slot, scan.today, scan.guesses, false)
-  prove candidates.has_only_look_alikes(chars, slot.scanned)
-  prove every at in 0..chars.size { chars[at] is '0'..='9' | 'A'..='Z' | '<' }
-  prove every at in 0..chars.size { slot.scanned[at] is '0'..='9' | 'A'..='Z' | '<' }
 }
 
 // A zone that passes without a guess is still among those that pass when guesses are tried.
@@ -301,8 +289,6 @@ proof fn wide_search_keeps(scan: Scan, whole: List<Char>) {
   require scan.is_combination(whole, false)
   claim scan.is_combination(whole, true)
 
-  unfold scan.is_combination(whole, false)
-  unfold scan.is_combination(whole, true)
   prove every slot in scan.slots {
     if composite.covers(scan.zone.layout, slot.field) {
       rules.is_candidate(slot.chars_in(whole), slot, scan.today, scan.guesses, true)
@@ -316,10 +302,7 @@ proof fn own_candidate_is_wide(scan: Scan, slot: Slot, chars: List<Char>) {
   require scan.is_own_candidate(slot, chars)
   claim rules.is_candidate(chars, slot, scan.today, scan.guesses, true)
 
-  unfold rules.is_candidate(chars, slot, scan.today, scan.guesses, false)
-  unfold rules.is_candidate(chars, slot, scan.today, scan.guesses, true)
   if slot.format == :free_text {
-    free_text_is_as_scanned(scan, slot, chars)
     candidates.scan_is_allowed(chars, formats.kinds(:free_text, chars.size), scan.guesses)
   }
 }
@@ -331,12 +314,9 @@ proof fn combination_confirms(document: Document, scan: Scan, whole: List<Char>)
   claim document.is_confirmed_by(whole, scan)
 
   wide_search_keeps(scan, whole)
-  unfold scan.is_combination(whole, false)
-  unfold document.is_confirmed_by(whole, scan)
   prove every slot in scan.slots {
     if slot.field == :optional_data { slot.chars_in(whole) == slot.scanned }
   } by {
-    unfold slot.is_in(scan.zone)
     free_text_is_as_scanned(scan, slot, slot.chars_in(whole))
   }
 
@@ -344,10 +324,6 @@ proof fn combination_confirms(document: Document, scan: Scan, whole: List<Char>)
     if document.is_checked(slot.field) {
       slot.chars_in(whole) == slot.chars_in(document.corrected(scan.zone))
     }
-  } by {
-    unfold document.has_right_verdict(slot, scan)
-    unfold scan.accepts(slot, slot.chars_in(whole))
-    prove scan.accepts(slot, slot.chars_in(whole))
   }
 }
 
@@ -373,10 +349,8 @@ proof fn card_is_confirmed(document: Document, found: [Finding], scan: Scan) {
 
   if scan.slots.first_where(slot => slot.field == field) is some(slot) {
     unfold document.has_right_verdict(slot, scan)
-    unfold scan.accepts(slot, slot.chars_in(document.corrected(scan.zone)))
   }
 
-  prove scan.passes_without_guess()
   prove every whole: List<Char> {
     if scan.is_combination(whole, false) { document.is_confirmed_by(whole, scan) }
   } by {

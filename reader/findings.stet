@@ -203,7 +203,6 @@ fn search_alone(slot: Slot, today: Today, guesses: Guesses) -> Search {
 fn is_end_in_doubt(slot: Slot, today: Today, guesses: Guesses) -> Bool {
   claim result == rules.could_end_early(slot, today, guesses)
 
-  proof unfold rules.could_end_early(slot, today, guesses)
   for end in 0..slot.scanned.size {
     if not formats.could_end_at(slot.format, slot.scanned, end) { continue }
     shorter = candidates.allowed(slot.scanned[..end], formats.kinds(slot.format, end), guesses)

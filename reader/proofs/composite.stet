@@ -264,11 +264,6 @@ proof fn share_by_position(zone: Zone, slot: Slot, positions: [Size], whole: [Ch
   require slot.is_in(zone)
   claim share_of(slot, slot.chars_in(whole), positions)
     == slot.positions.sum(at => term_at(zone, positions, whole, at))
-
-  chars = slot.chars_in(whole)
-  prove every index, at in slot.positions {
-    term(slot.field, at, chars[index], positions) == term_at(zone, positions, whole, at)
-  }
 }
 
 proof fn total_by_position(zone: Zone, searches: [Search], positions: [Size], whole: [Char]) {
@@ -316,6 +311,7 @@ proof fn passes_by_position(layout: Layout, positions: [Size], whole: [Char]) {
   require positions == covered_positions(layout)
   claim passes(layout, whole) == check_digit.ends_in_its_digit(chars_at(whole, positions))
 
+  // In each layout, the covered positions spell out the slices that Doc 9303 names.
   chars = chars_at(whole, positions)
   if layout == :td1 { prove chars == whole[5..37] + whole[38..45] + whole[48..60] }
   if layout == :td2 { prove chars == whole[36..46] + whole[49..56] + whole[57..72] }

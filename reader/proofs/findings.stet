@@ -37,9 +37,7 @@ proof fn searches_are_complete(scan: Scan, searches: [Search], is_wide: Bool) {
       every chars in search.passing { chars is ['0'..='9'] }
     }
   } by {
-    prove every chars in search.passing { formats.passes(:digit, chars, scan.today) } by {
-      unfold rules.is_candidate(chars, search.slot, scan.today, scan.guesses, is_wide)
-    }
+    prove every chars in search.passing { formats.passes(:digit, chars, scan.today) }
   }
 }
 
