@@ -18,6 +18,9 @@ None. The owner has decided these, and README.md gives the limit that each one s
 6. No scan, however garbled, crashes the reader or makes it search without bound.
 7. A card's number or date is verified or repaired only if the composite digit passes with the optional
    data just as it was scanned.
+8. Where forms apply, a verified or repaired number fits one of them.
+9. Reordering or repeating forms never changes an answer.
+10. Where no form applies, every field, repair and blind spot is as it is without forms.
 
 ## Other rules
 - A birth date is in the latest century that doesn't put it after today, so a holder who is 100 or
@@ -26,7 +29,8 @@ None. The owner has decided these, and README.md gives the limit that each one s
   that has expired is read like any other.
 - The look-alikes are 0, O, D and Q; 1 and I; 2 and Z; 5 and S; 6 and G; 8 and B; and K read for `<`.
   Any other character that doesn't belong, such as a lower-case letter, makes its field unreadable.
-- A field that passes its checks as scanned is never changed.
+- A field that passes its checks as scanned is never changed. Where forms apply, fitting one of them
+  is among the number's checks.
 - A state or a nationality has to be a code of ISO 3166 or Doc 9303, which reader/states.stet lists.
   Germany's is returned as `D`.
 - In a name, a digit becomes its likeliest letter (0 becomes O), and a K in the padding becomes `<`,
@@ -47,3 +51,18 @@ None. The owner has decided these, and README.md gives the limit that each one s
   own digit by ending at a K, with up to the limit on guesses before that, it's unreadable. If it
   passes both with and without such a K as its end, that K is a blind spot.
 - Today's year has to be from 100 to 9899.
+- A form is a document letter (P, V, I, A or C), an issuer as the reader returns it, and a pattern of
+  1 to 9 characters. So `D<<` is a bad issuer, and a form for D doesn't apply to DEU.
+- A list of more than 1,000 forms, counting repeats, fails the call before any form is looked at.
+  Otherwise its first bad form does, before the scan is looked at.
+- A form applies if the document code's first letter and the issuing state, after repairs, are its own.
+  None does if either field is ambiguous or unreadable, or to a long number.
+- Where forms apply, a number that fits one and passes its digit as scanned is the only candidate.
+  Otherwise the candidates are the look-alikes that fit one and pass, each counted once. Guesses are
+  counted for each form by itself, and a swap is free if that form leaves only one choice.
+- A number with no such candidate is out of form. It's unconfirmed, with the candidates that it has
+  without forms, or else unreadable. Every other field is read as it is without forms.
+- Where forms apply, a blind spot in the number is listed only if the number would still fit one after
+  that swap. If it's at a repaired character, it's a swap from the repair: G to 6, and then 6 to G.
+- In the crew list's file of forms, any white space separates the parts, and a byte order mark at the
+  start is dropped. A line without three parts is a bad form, and the file is checked even with no scans.
