@@ -31,3 +31,6 @@ pub fn parse(chars: [Char]) -> Text? {
   code = Text.from_chars(chars)
   if known.has(code) { code.replace("<", "") } else { none }
 }
+
+// Whether parse can return this code.
+pub fn is_issuer(code: Str) -> Bool { not code.has('<') and known.has(code.pad_end(3, '<')) }

@@ -1,0 +1,67 @@
+// The forms that issuers give their numbers. The caller lists them, and the library holds none.
+
+import ./slots { number_width }
+import ./states
+
+// One form of number that an issuer uses on one kind of document.
+pub data Form {
+  // The first letter of the document code, which is P, V, I, A or C.
+  letter: Text,
+  // The issuing state as the reader returns it, such as GBR or D.
+  issuer: Text,
+  // It has 1 to 9 characters. # is a digit, @ a letter, and ? either. A capital letter or a digit
+  // stands for itself.
+  pattern: Text,
+}
+
+const max_forms = 1_000
+
+// The part of a form that's wrong.
+pub type Flaw = letter | issuer | pattern
+
+Flaw is Shown {
+  fn text(self) -> Text {
+    match self {
+      :letter => "the document letter has to be P, V, I, A or C"
+      :issuer => "the issuer has to be a known state, such as GBR or D"
+      :pattern => "the pattern has to be 1 to 9 capital letters, digits, #, @ or ?"
+    }
+  }
+}
+
+// The first bad form in a list. Its position counts from 1.
+pub data BadForm { position: Size, flaw: Flaw }
+
+pub type RefusedForms =
+  // The list has this many forms, which is more than 1,000.
+  | too_many(Size)
+  | bad_form(BadForm)
+
+RefusedForms is Shown {
+  fn text(self) -> Text {
+    match self {
+      :too_many(count) => "expected at most {max_forms} forms, but there are {count}"
+      :bad_form(bad) => "in form {bad.position}, {bad.flaw}"
+    }
+  }
+}
+
+// Fails if a list of forms would be refused, so that a service can check its list as it loads it.
+export fn check_forms(forms: [Form]) fails RefusedForms {
+  if forms.size > max_forms { fail :too_many(forms.size) }
+  for index, form in forms {
+    if form.flaw() is some(flaw) { fail :bad_form(BadForm { position: index + 1, flaw }) }
+  }
+}
+
+fn Form.flaw(self) -> Flaw? {
+  if @letter is not "P" | "V" | "I" | "A" | "C" { return :letter }
+  if not states.is_issuer(@issuer) { return :issuer }
+  if not is_pattern(@pattern) { return :pattern }
+  none
+}
+
+fn is_pattern(text: Str) -> Bool {
+  1 <= text.size <= number_width
+    and text.bytes.all(symbol => symbol is '#' | '@' | '?' | 'A'..='Z' | '0'..='9')
+}
