@@ -7,13 +7,23 @@ pub type Guesses = Int where 0 <= it <= 2
 pub const max_size = 26
 
 // Which characters a position can hold.
-pub type Kind = digit | digit_or_filler | letter_or_filler | filler | anything
+pub type Kind =
+  | digit
+  | letter
+  | digit_or_letter
+  | digit_or_filler
+  | letter_or_filler
+  | filler
+  | anything
+  | exactly(Char)
 
 pub table fits(kind: Kind, char: Char) -> Bool {
-  :digit or :digit_or_filler or :anything | '0'..='9'                 => true
-  :letter_or_filler or :anything          | 'A'..='Z'                 => true
-  :digit_or_filler or :letter_or_filler or :filler or :anything | '<' => true
-  _                                       | _                         => false
+  :digit or :digit_or_letter or :digit_or_filler | '0'..='9' => true
+  :letter or :digit_or_letter or :letter_or_filler | 'A'..='Z' => true
+  :filler or :digit_or_filler or :letter_or_filler | '<'     => true
+  :anything      | '0'..='9' or 'A'..='Z' or '<'             => true
+  :exactly(only) | _                                         => char == only
+  _              | _                                         => false
 }
 
 // What a scanned character may be a misreading of, with the likeliest first. A filler is often read

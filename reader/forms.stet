@@ -1,5 +1,6 @@
 // The forms that issuers give their numbers. The caller lists them, and the library holds none.
 
+import ./candidates { Guesses, Kind }
 import ./slots { number_width }
 import ./states
 
@@ -64,4 +65,47 @@ fn Form.flaw(self) -> Flaw? {
 fn is_pattern(text: Str) -> Bool {
   1 <= text.size <= number_width
     and text.bytes.all(symbol => symbol is '#' | '@' | '?' | 'A'..='Z' | '0'..='9')
+}
+
+// Whether a number's field, which ends with its check digit, has one of the patterns and then only
+// fillers.
+pub fn fits_any(patterns: [Text], chars: [Char]) -> Bool {
+  chars.size == number_width + 1 and patterns.any(pattern => fits(pattern, chars))
+}
+
+fn fits(pattern: Str, chars: [Char]) -> Bool {
+  for at, char in chars {
+    if not candidates.fits(kind_at(pattern, at), char) { return false }
+  }
+
+  true
+}
+
+// Lists each look-alike of a number's field that fits a pattern within the limit on guesses, once.
+// A swap may be free in one pattern and a guess in another, so each has a search of its own.
+pub fn allowed(patterns: [Text], scanned: [Char], guesses: Guesses) -> List<List<Char>> {
+  require scanned.size == number_width + 1
+
+  var found = Set<List<Char>>()
+  for pattern in patterns {
+    found.extend(candidates.allowed(scanned, kinds(pattern), guesses))
+  }
+
+  found.keys()
+}
+
+// The kind of character that each position of a number's field holds, if it has this pattern.
+pub fn kinds(pattern: Str) -> List<Kind> {
+  List.filled_by(number_width + 1, at => kind_at(pattern, at))
+}
+
+fn kind_at(pattern: Str, at: Size) -> Kind {
+  if at == number_width { return :digit }
+  symbol = pattern.get(at) else return :filler
+  match symbol {
+    '#' => :digit
+    '@' => :letter
+    '?' => :digit_or_letter
+    else => :exactly(Char(symbol))
+  }
 }
