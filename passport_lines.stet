@@ -11,6 +11,7 @@ import ./reader/composite
 import ./reader/dates { BirthDate, Today }
 import ./reader/findings { Finding, Swap }
 import ./reader/formats { Sex }
+import ./reader/forms { Form, FormFit, RefusedForms }
 import ./reader/layout { Layout, UnknownLayout, Zone }
 import ./reader/names { Name }
 import ./reader/readings { Reading }
@@ -32,6 +33,8 @@ pub data Document {
   issuing_state: Reading<Text>,
   name: NameReading,
   number: Reading<Text>,
+  // Whether any forms applied to the number, and whether it fits them.
+  number_form: FormFit = :no_form,
   nationality: Reading<Text>,
   birth_date: Reading<BirthDate>,
   sex: Reading<Sex>,
@@ -43,7 +46,7 @@ pub data Document {
   repairs: List<Swap>,
   // Swaps that weren't made, but that no check digit can rule out, in reading order. Each is in a
   // verified or repaired field, such as G for a 6 in the number, or is a filler for a K in a name
-  // that has no given names.
+  // that has no given names. One at a repaired character has the repair as its scanned character.
   blind_spots: List<Swap>,
 }
 
@@ -55,70 +58,91 @@ pub data Document {
 // each field, and 1 suits most scans.
 export fn read_document(scan: Str, today: Today, max_guesses: Guesses) -> Document
     fails UnknownLayout {
-  spec given = Scan {
-    zone: Zone.of(scan),
-    slots: slots.of(Zone.of(scan)),
-    today,
-    guesses: max_guesses,
-  }
-
   // Any scan that has a layout is read. Telling which one it has is only tested.
   claim succeeds == (Zone.of(scan) succeeds)
-  claim if succeeds { result.layout == given.zone.layout }
+  claim if succeeds { result == read_zone(Zone.of(scan), [], today, max_guesses) }
+  claim never panics except ["deep recursion"]
+  claim terminates
+
+  read_zone(Zone.of(scan), [], today, max_guesses)
+}
+
+// Reads a document as read_document does, but its number by the forms of its issuer, if any are
+// listed. A list that check_forms refuses fails the call, whatever the scan.
+export fn read_document_with_forms(
+  scan: Str,
+  today: Today,
+  max_guesses: Guesses,
+  listed: [Form],
+) -> Document fails RefusedForms | UnknownLayout {
+  forms.check_forms(listed)
+  zone = Zone.of(scan)
+
+  // Which forms apply depends on the code and the issuer as they're returned.
+  plain = read_zone(zone, [], today, max_guesses)
+  patterns = patterns_for(plain, zone, listed)
+  if patterns.is_empty() { plain } else { read_zone(zone, patterns, today, max_guesses) }
+}
+
+fn patterns_for(document: Document, zone: Zone, listed: [Form]) -> List<Text> {
+  code = document.document_code.settled() else return []
+  issuer = document.issuing_state.settled() else return []
+  if slots.has_long_number(zone) { [] } else { forms.patterns_for(listed, code, issuer) }
+}
+
+// Both exports return what this does, so its claims are theirs. The patterns are those of the forms
+// that apply to the number.
+fn read_zone(zone: Zone, patterns: [Text], today: Today, guesses: Guesses) -> Document {
+  spec given = Scan { zone, slots: slots.of(zone), today, guesses }
+
+  claim result.layout == zone.layout
 
   // Rule 3. Each repair swaps a scanned character for a look-alike, and each value is what its
   // field says once the listed repairs are made.
-  claim if succeeds { result.only_swaps_look_alikes(given.zone) }
-  claim if succeeds {
-    every slot in given.slots { result.has_value_in(slot, given) }
-  }
+  claim result.only_swaps_look_alikes(zone)
+  claim every slot in given.slots { result.has_value_in(slot, given) }
 
   // Rules 1 and 2. A field is settled if exactly one candidate passes its checks, and only then.
-  claim if succeeds {
-    every slot in given.slots { result.has_right_verdict(slot, given) }
-  }
+  claim every slot in given.slots { result.has_right_verdict(slot, given) }
 
   // A repair is never wrong if the real document is among the candidates, even where its optional
   // data was misread too.
-  claim if succeeds {
-    every slot in given.slots { result.has_unrivaled_repair(slot, given) }
-  }
+  claim every slot in given.slots { result.has_unrivaled_repair(slot, given) }
 
   // However the search works, a value that's called verified or repaired adds up once the repairs
   // are made. If all four of those fields are, so does the composite digit.
-  claim if succeeds {
-    every slot in given.slots { result.passes_own_digit(slot, given.zone) }
-  }
+  claim every slot in given.slots { result.passes_own_digit(slot, zone) }
 
-  claim if succeeds and result.has_all_checked() {
-    composite.passes(given.zone.layout, result.corrected(given.zone))
-  }
+  claim if result.has_all_checked() { composite.passes(zone.layout, result.corrected(zone)) }
 
   // Rule 7. A guess at the optional data never makes a card's number or dates look sound.
-  claim if succeeds and given.zone.layout is :td1 | :td2 and result.has_number_or_date_checked() {
+  claim if zone.layout is :td1 | :td2 and result.has_number_or_date_checked() {
     any whole: List<Char> { result.is_confirmed_by(whole, given) }
   }
 
   // Rules 4 and 5. NameReading has no case for verified, and mending never hides a full field.
-  claim if succeeds {
-    every slot in given.slots {
-      if slot.field == :name { result.has_right_name(slot, given.zone) }
-    }
+  claim every slot in given.slots {
+    if slot.field == :name { result.has_right_name(slot, zone) }
   }
 
   // Rule 6. The one recursion goes a level deeper for each character of a field.
   claim never panics except ["deep recursion"]
   claim terminates
 
-  zone = Zone.of(scan)
-  found = findings.of(zone, today, max_guesses)
+  (found, fit) = findings.of(zone, patterns, today, guesses)
   proof findings_can_be_shown(found, given)
-  document = document_of(zone, found, today)
+  document = document_of(zone, found, patterns, fit, today)
   proof document_is_right(document, found, given)
   document
 }
 
-fn document_of(zone: Zone, found: [Finding], today: Today) -> Document {
+fn document_of(
+  zone: Zone,
+  found: [Finding],
+  patterns: [Text],
+  fit: FormFit,
+  today: Today,
+) -> Document {
   proved require found.all_distinct(finding => finding.slot.field)
   proved require can_be_shown(found, zone.layout, today)
   claim never panics
@@ -132,6 +156,7 @@ fn document_of(zone: Zone, found: [Finding], today: Today) -> Document {
     issuing_state: reading_of(found, :issuing_state, states.parse),
     name: name_of(found),
     number: reading_of(found, :number, formats.number),
+    number_form: fit,
     nationality: reading_of(found, :nationality, states.parse),
     birth_date: reading_of(found, :birth_date, chars => formats.birth_date(chars, today)),
     sex: reading_of(found, :sex, formats.sex),
@@ -143,7 +168,7 @@ fn document_of(zone: Zone, found: [Finding], today: Today) -> Document {
     ),
     repairs: repairs_of(found, zone.layout),
     blind_spots: in_reading_order(
-      found.flat_map(finding => finding.blind_spots(zone.layout, today))
+      found.flat_map(finding => finding.blind_spots(zone.layout, patterns, today))
     ),
   }
 }

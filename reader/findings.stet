@@ -7,6 +7,7 @@ import ./check_digit
 import ./composite { Search }
 import ./dates { Today }
 import ./formats
+import ./forms { FormFit }
 import ./layout { Layout, Zone }
 import ./names
 import ./readings { Reading }
@@ -20,8 +21,8 @@ pub data Finding { slot: Slot, reading: Reading<List<Char>> }
 // spaces and blank lines.
 pub data Swap { field: Field, line: Size, column: Size, scanned: Char, replacement: Char }
 
-// Whether a field's candidates have passed check digits.
-type Check = no_digit | passed | composite_failed
+// Whether check digits have confirmed a field's candidates.
+type Check = no_digit | passed | unconfirmed
 
 // The candidates that the composite check has kept, and whether it passes only with a guess at a
 // card's optional data.
@@ -32,19 +33,49 @@ fn Confirmation.holds_for(self, field: Field) -> Bool {
   not @needs_guess or field is not :number | :birth_date | :expiry_date
 }
 
-pub fn of(zone: Zone, today: Today, guesses: Guesses) -> List<Finding> {
+// The patterns are those of the forms that apply to the number.
+pub fn of(
+  zone: Zone,
+  patterns: [Text],
+  today: Today,
+  guesses: Guesses,
+) -> (List<Finding>, FormFit) {
   spec scan = Scan { zone, slots: slots.of(zone), today, guesses }
 
-  claim result.map(finding => finding.slot) == scan.slots
-  claim scan.has_all_fields() and every finding in result { finding.is_right(scan) }
+  claim result.0.map(finding => finding.slot) == scan.slots
+  claim scan.has_all_fields() and every finding in result.0 { finding.is_right(scan) }
 
   all = slots.of(zone)
-  searches = all.map(slot => search_alone(slot, today, guesses))
+  number = all.first_where(slot => slot.field == :number) else panic("every layout has a number")
+  in_form = search_in_form(number, patterns, today, guesses)
+  fit: FormFit = if patterns.is_empty() {
+    :no_form
+  } else if in_form.passing.is_empty() {
+    :out_of_form
+  } else {
+    :in_form
+  }
+
+  // The list of forms may be out of date, so a number that's out of form is searched without them.
+  // Its candidates can then confirm the other fields, though it's never confirmed itself.
+  searches = all.map(slot => {
+    if slot.field == :number and fit == :in_form {
+      in_form
+    } else {
+      search_alone(slot, today, guesses)
+    }
+  })
+
   prove identical(searches.map(search => search.slot), all)
   prove scan.has_all_fields() and are_searched(scan, searches, false)
   confirmed = confirm(zone, searches, today, guesses)
   found = List.filled_by(searches.size, index => {
-    if confirmed is some(passed) and passed.holds_for(all[index].field) {
+    if all[index].field == :number and fit == :out_of_form {
+      Finding {
+        slot: number,
+        reading: judge(number.scanned, searches[index].passing, :unconfirmed),
+      }
+    } else if confirmed is some(passed) and passed.holds_for(all[index].field) {
       finding_from(passed.kept[index], zone.layout, true)
     } else {
       finding_from(searches[index], zone.layout, false)
@@ -59,7 +90,7 @@ pub fn of(zone: Zone, today: Today, guesses: Guesses) -> List<Finding> {
     }
   }
 
-  found
+  (found, fit)
 }
 
 fn finding_from(search: Search, layout: Layout, is_confirmed: Bool) -> Finding {
@@ -68,7 +99,7 @@ fn finding_from(search: Search, layout: Layout, is_confirmed: Bool) -> Finding {
 
   slot = search.slot
   check: Check = if composite.covers(layout, slot.field) {
-    if is_confirmed { :passed } else { :composite_failed }
+    if is_confirmed { :passed } else { :unconfirmed }
   } else {
     if slot.format.has_check_digit { :passed } else { :no_digit }
   }
@@ -148,13 +179,14 @@ pub spec fn Swap.position(self, layout: Layout) -> Int { (@line - 1) * layout.wi
 
 // Lists the swaps that a checked field would pass just as well with. G and 6 count the same in
 // every check digit, and so do K and the filler. A name's are the Ks that could hide given names.
-pub fn Finding.blind_spots(self, layout: Layout, today: Today) -> List<Swap> {
+pub fn Finding.blind_spots(self, layout: Layout, patterns: [Text], today: Today) -> List<Swap> {
   if @slot.field == :name {
     name = @reading.settled() else return []
     return names.doubtful_ks(name).map(index => swap_at(layout, @slot, index, '<'))
   }
 
   :verified(chars) | :repaired(chars) = @reading else return []
+  has_forms = @slot.field == :number and not patterns.is_empty()
   var spots = List<Swap>()
   for index, char in chars {
     for other in candidates.look_alikes(char) {
@@ -162,8 +194,10 @@ pub fn Finding.blind_spots(self, layout: Layout, today: Today) -> List<Swap> {
       var twin = copy chars
       twin[index] = other
       if formats.could_end_at(@slot.format, chars, index) { twin.truncate(index) }
+      if has_forms and not forms.fits_any(patterns, twin) { continue }
       if formats.passes(@slot.format, twin, today) {
-        spots.push(swap_at(layout, @slot, index, other))
+        // A form may have repaired this character, and the swap is then from its repair.
+        spots.push(Swap { ..swap_at(layout, @slot, index, other), scanned: char })
       }
     }
   }
@@ -195,6 +229,18 @@ fn search_alone(slot: Slot, today: Today, guesses: Guesses) -> Search {
   if formats.passes(slot.format, scanned, today) { return Search { slot, passing: [scanned] } }
   if is_end_in_doubt(slot, today, guesses) { return Search { slot, passing: [] } }
   search_look_alikes(slot, today, guesses)
+}
+
+// Searches a number by its issuer's forms. A scan that passes its digit is second-guessed only if
+// it fits none of them.
+fn search_in_form(slot: Slot, patterns: [Text], today: Today, guesses: Guesses) -> Search {
+  scanned = slot.scanned
+  if forms.fits_any(patterns, scanned) and formats.passes(:number, scanned, today) {
+    return Search { slot, passing: [scanned] }
+  }
+
+  allowed = forms.allowed(patterns, scanned, guesses)
+  Search { slot, passing: allowed.filter(chars => formats.passes(:number, chars, today)) }
 }
 
 // Whether a long number could pass if one of its Ks were the filler that ends it. The slot may then
@@ -312,7 +358,7 @@ fn judge(scanned: [Char], passing: [List<Char>], check: Check) -> Reading<List<C
 
   match passing {
     [] => :unreadable(Text.from_chars(scanned))
-    _ if check == :composite_failed => :unconfirmed(passing)
+    _ if check == :unconfirmed => :unconfirmed(passing)
     [only] if check == :no_digit => :unchecked(only)
     [only] => if only == scanned { :verified(only) } else { :repaired(only) }
     else => :ambiguous(passing)

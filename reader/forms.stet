@@ -15,6 +15,15 @@ pub data Form {
   pattern: Text,
 }
 
+// What the forms made of a document's number.
+pub type FormFit =
+  // No form applied, so the number was read without any.
+  | no_form
+  // It has a candidate that fits one of its issuer's forms, and passes its own check digit.
+  | in_form
+  // It has no such candidate, so it's unconfirmed or unreadable.
+  | out_of_form
+
 const max_forms = 1_000
 
 // The part of a form that's wrong.
@@ -67,6 +76,17 @@ fn is_pattern(text: Str) -> Bool {
     and text.bytes.all(symbol => symbol is '#' | '@' | '?' | 'A'..='Z' | '0'..='9')
 }
 
+// Lists the patterns that an issuer has for documents with this code. They're sorted and have no
+// repeats, so nothing that's read with them depends on how the forms were listed.
+pub fn patterns_for(forms: [Form], document_code: Str, issuer: Str) -> List<Text> {
+  var patterns = forms
+    .filter(form => document_code.starts_with(form.letter) and form.issuer == issuer)
+    .map(form => form.pattern)
+  patterns.sort()
+  patterns.dedup()
+  patterns
+}
+
 // Whether a number's field, which ends with its check digit, has one of the patterns and then only
 // fillers.
 pub fn fits_any(patterns: [Text], chars: [Char]) -> Bool {
@@ -84,7 +104,7 @@ fn fits(pattern: Str, chars: [Char]) -> Bool {
 // Lists each look-alike of a number's field that fits a pattern within the limit on guesses, once.
 // A swap may be free in one pattern and a guess in another, so each has a search of its own.
 pub fn allowed(patterns: [Text], scanned: [Char], guesses: Guesses) -> List<List<Char>> {
-  require scanned.size == number_width + 1
+  require patterns.is_empty() or scanned.size == number_width + 1
 
   var found = Set<List<Char>>()
   for pattern in patterns {

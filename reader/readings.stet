@@ -10,8 +10,8 @@ pub type Reading<T> =
   // The scan fails its checks, and all of these pass them, so nothing was repaired.
   | ambiguous(List<T>)
   // These pass the field's own checks, but the composite check digit, which covers several fields
-  // at once, fails, can't be worked out, or passes only with a guess at a card's optional data.
-  // Nothing in this field was repaired.
+  // at once, fails, can't be worked out, or passes only with a guess at a card's optional data. Or
+  // the field is a number that's out of form. Nothing in this field was repaired.
   | unconfirmed(List<T>)
   // Nothing passes its checks. This is the field as it was scanned, with any check digit.
   | unreadable(Text)

@@ -69,6 +69,9 @@ pub fn of(zone: Zone) -> List<Slot> {
   ]
 }
 
+// Whether a card's number runs on into its optional data.
+pub fn has_long_number(zone: Zone) -> Bool { of(zone).any(slot => slot.format == :long_number) }
+
 fn card_slots(zone: Zone) -> List<Slot> {
   require zone.layout == :td1
   claim every slot in result { slot.is_in(zone) }
