@@ -4,6 +4,7 @@ import random { Rng }
 import time { Date }
 import ../reader/dates { BirthDate }
 import ../reader/formats { Sex }
+import ../reader/forms { Form }
 import ../reader/layout { Layout }
 
 pub const today = Date { year: 2027, month: 1, day: 8 }
@@ -179,6 +180,35 @@ pub fn look_alike(a: Char, b: Char) -> Bool {
 pub fn misread(edit rng: Rng, char: Char) -> Char {
   if char == '<' { return 'K' }
   rng.choice(alphabet.char_list().filter(other => look_alike(char, other))) else char
+}
+
+// A form for the document's issuer, which the first 9 characters of this number fit.
+pub fn Issued.form_for(self, edit rng: Rng, number: Str) -> Form {
+  symbols = number.first_bytes(9).char_list().map(char => match rng.below(6) {
+    0 => char
+    1 => '?'
+    else => if char.is_digit() { '#' } else { '@' }
+  })
+
+  Form { letter: @code[..1], issuer: @state, pattern: Text.from_chars(symbols) }
+}
+
+// A few forms, mostly for numbers that look like the document's own. Some are for other documents.
+pub fn Issued.nearby_forms(self, edit rng: Rng) -> List<Form> {
+  List.filled_by(rng.below(5), _ => {
+    var number = "{@number}K".char_list()
+    for edit char in number {
+      if rng.below(5) == 0 and char != 'K' { char = misread(edit rng, char) }
+    }
+
+    number.truncate(@number.size + [-1, 0, 0, 0, 0, 1][rng.below(6)])
+    form = @form_for(edit rng, Text.from_chars(number))
+    match rng.below(10) {
+      0 => Form { ..form, letter: word(edit rng, "PVIAC", 1) }
+      1 => Form { ..form, issuer: @nationality }
+      else => form
+    }
+  })
 }
 
 fn word(edit rng: Rng, letters: Str, size: Int) -> Text {

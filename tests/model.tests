@@ -3,9 +3,10 @@
 
 import random { Rng }
 import time { Date }
-import ../passport_lines { Document, read_document }
+import ../passport_lines { Document, read_document, read_document_with_forms }
 import ../reader/candidates { Guesses }
 import ../reader/findings { Swap }
+import ../reader/forms { Form, FormFit }
 import ../reader/readings { Reading }
 import ../reader/slots { Field }
 import ../reader/states
@@ -15,8 +16,15 @@ const digits = "0123456789"
 const letters = "ABCDEFGHIJKLMNOPQRSTUVWXYZ<"
 const anything = digits + letters
 
-// A field, its indexes in the zone's characters, and what was scanned there.
-data Part { field: Field, places: List<Int>, scanned: Text, is_personal_number: Bool }
+// A field, its indexes in the zone's characters, and what was scanned there. A number may be read
+// by one form's pattern.
+data Part {
+  field: Field,
+  places: List<Int>,
+  scanned: Text,
+  is_personal_number: Bool,
+  pattern: Text? = none,
+}
 
 // Where a card's number ends is taken from the scan, since a misread filler moves it.
 fn parts_of(issued: Issued, chars: [Char]) -> List<Part> {
@@ -49,6 +57,15 @@ fn parts_of(issued: Issued, chars: [Char]) -> List<Part> {
 // What an index can hold.
 fn Part.alphabet_at(self, at: Int) -> Text {
   is_last = at == @scanned.size - 1
+  if @pattern is some(pattern) and not is_last {
+    return match pattern.pad_end(9, '<')[at..at + 1] {
+      "#" => digits
+      "@" => alphabet[10..]
+      "?" => alphabet
+      itself => itself
+    }
+  }
+
   match @field {
     :document_code | :issuing_state | :nationality | :sex => letters
     :name => if at < padding_start(@scanned) { letters } else { "<" }
@@ -122,6 +139,31 @@ fn Part.passing(self, guesses: Int) -> List<Text> {
   @variants(guesses).filter(text => @passes(text))
 }
 
+fn Part.fits(self, text: Str) -> Bool {
+  List.filled_by(text.size, at => at).all(at => @alphabet_at(at).has(text[at]))
+}
+
+// The number once for each form that applies to it.
+fn by_form(parts: [Part], forms: [Form], guesses: Int) -> List<Part> {
+  [code] = parts[Int(Field.document_code)].passing(guesses) else return []
+  [state] = parts[Int(Field.issuing_state)].passing(guesses) else return []
+  number = parts[Int(Field.number)]
+  if number.scanned.size > 10 { return [] }
+  forms
+    .filter(form => form.letter == code[..1] and form.issuer == state.trim_chars("<"))
+    .map(form => Part { ..number, pattern: form.pattern })
+}
+
+fn passing_in_form(formed: [Part], guesses: Int) -> List<Text> {
+  if formed.any(part => part.fits(part.scanned) and is_number(part.scanned)) {
+    return [formed[0].scanned]
+  }
+
+  Set.of(formed.flat_map(part => {
+    part.variants(guesses).filter(text => part.fits(text) and is_number(text))
+  })).keys()
+}
+
 fn Part.could_end_early(self, guesses: Int) -> Bool {
   @shortened().any(part => part.variants(guesses).any(is_number))
 }
@@ -183,9 +225,39 @@ fn combinations(issued: Issued, parts: [Part], fields: [List<Text>]) -> List<Lis
   })
 }
 
-// What the reader should say of each field, given as its characters.
-fn readings(issued: Issued, parts: [Part], guesses: Int) -> List<Reading<Text>> {
-  fields = parts.map(part => part.passing(guesses))
+// What the reader should say of each field, given as its characters, and of the number's forms.
+fn readings_by_form(
+  issued: Issued,
+  parts: [Part],
+  formed: [Part],
+  guesses: Int,
+) -> (List<Reading<Text>>, FormFit) {
+  number = Int(Field.number)
+  var fields = parts.map(part => part.passing(guesses))
+  if formed.is_empty() { return (readings(issued, parts, fields, guesses), :no_form) }
+  in_form = passing_in_form(formed, guesses)
+  if in_form.is_empty() {
+    var all = readings(issued, parts, fields, guesses)
+    all[number] = if fields[number].is_empty() {
+      :unreadable(parts[number].scanned)
+    } else {
+      :unconfirmed(fields[number])
+    }
+
+    return (all, :out_of_form)
+  }
+
+  fields[number] = in_form
+  (readings(issued, parts, fields, guesses), :in_form)
+}
+
+// The same, given the candidates that pass each field's own checks.
+fn readings(
+  issued: Issued,
+  parts: [Part],
+  fields: [List<Text>],
+  guesses: Int,
+) -> List<Reading<Text>> {
   var found = combinations(issued, parts, fields)
   numbers = Set.of(found.map(each => each[Int(Field.number)]))
   fails_as_scanned = found.is_empty()
@@ -290,10 +362,12 @@ fn doubtful_ks(name: Str) -> List<Int> {
   })
 }
 
-fn expect_agreement(issued: Issued, chars: [Char], guesses: Guesses) {
+fn expect_agreement(issued: Issued, chars: [Char], guesses: Guesses, forms: [Form] = []) {
   parts = parts_of(issued, chars)
+  formed = by_form(parts, forms, guesses)
+  (modeled, fit) = readings_by_form(issued, parts, formed, guesses)
   var expected = List<Text>(), repairs = List<Swap>(), blind_spots = List<Swap>()
-  for field, reading in readings(issued, parts, guesses) {
+  for field, reading in modeled {
     part = parts[field]
     if part.field != :composite_digit { expected.push(outcome(reading, text => part.value(text))) }
     text = reading.settled() else continue
@@ -306,14 +380,20 @@ fn expect_agreement(issued: Issued, chars: [Char], guesses: Guesses) {
       (_, twin) = blind_swaps.first_where(pair => pair.0 == char) else continue
       ends_number = part.field == :number and twin == '<' and at > 10
       other: Text = if ends_number { text[..at] } else { with_char(text, at, twin) }
-      if reading is not :unchecked(_) and part.passes(other) {
-        blind_spots.push(part.swap(issued, at, twin))
+      is_ruled_out =
+        part.field == :number and fit == :in_form and not formed.any(each => each.fits(other))
+      if reading is not :unchecked(_) and part.passes(other) and not is_ruled_out {
+        blind_spots.push(Swap { ..part.swap(issued, at, twin), scanned: char })
       }
     }
   }
 
-  document = read_document(issued.lines(chars), today, guesses)
-  expect outcomes(document) == expected
+  document = read_document_with_forms(issued.lines(chars), today, guesses, forms)
+  if fit == :no_form {
+    expect document == read_document(issued.lines(chars), today, guesses)
+  }
+
+  expect outcomes(document) == expected and document.number_form == fit
   expect document.repairs == repairs.sorted_by(each => (each.line, each.column))
   expect document.blind_spots == blind_spots.sorted_by(each => (each.line, each.column))
 }
@@ -390,5 +470,18 @@ test "the reader agrees with the model on names with many Ks" (seed: u64, guesse
     }
 
     expect_agreement(issued, chars, guesses)
+  }
+}
+
+test "the reader agrees with the model when there are forms" (seed: u64, guesses: Guesses) {
+  var rng = random.new(seed)
+  for _ in 0..20 {
+    issued = issuer.issue(edit rng)
+    var chars = copy issued.chars
+    damage(edit rng, edit chars, issued.number_at, 4)
+    damage(edit rng, edit chars, issued.checked_at().filter(at => chars[at] != '<'), 1)
+    damage(edit rng, edit chars, [1, 2, 3, 4], 1)
+    if rng.below(4) == 0 { chars[0] = issuer.misread(edit rng, chars[0]) }
+    expect_agreement(issued, chars, guesses, issued.nearby_forms(edit rng))
   }
 }

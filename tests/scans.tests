@@ -1,7 +1,7 @@
 // Reads random documents, both clean and misread, and checks what the crew list relies on.
 
 import random { Rng }
-import ../passport_lines { Document, read_document }
+import ../passport_lines { Document, read_document, read_document_with_forms }
 import ../reader/candidates { Guesses }
 import ../reader/layout { UnknownLayout }
 import ../reader/names { Name }
@@ -268,5 +268,86 @@ test "a scan with any characters in it is read" (seed: u64, noise: [(u8, Char)],
     expect read_document(issued.lines(chars), today, guesses) fails UnknownLayout { .. }
   } else {
     expect read_document(issued.lines(chars), today, guesses) succeeds
+  }
+}
+
+test "one look-alike never gives a wrong number without warning, if its form is listed" (
+  seed: u64,
+  guesses: SomeGuesses,
+) {
+  var rng = random.new(seed)
+  for _ in 0..3 {
+    issued = issuer.issue(edit rng)
+    if issued.number.size > 9 { continue }
+    forms = issued.nearby_forms(edit rng) + [issued.form_for(edit rng, issued.number)]
+    clean = read_document_with_forms(issued.lines(issued.chars), today, guesses, forms)
+    expect clean.number == :verified(issued.number) and clean.number_form == :in_form
+    for wrong_at in issued.number_at[..9] {
+      var chars = copy issued.chars
+      chars[wrong_at] = misread(edit rng, chars[wrong_at])
+      document = read_document_with_forms(issued.lines(chars), today, guesses, forms)
+      expect document.birth_date == :verified(issued.born)
+      expect match document.number {
+        :verified(number) => number == issued.number or document.blind_spots.any(spot => {
+          issued.index_of(spot.line, spot.column) == wrong_at
+            and spot.replacement == issued.chars[wrong_at]
+        })
+        :repaired(number) => number == issued.number
+        :ambiguous(numbers) => numbers.has(issued.number)
+        else => false
+      }
+    }
+  }
+}
+
+// Misreads up to three characters of the number, and perhaps another that has a check digit.
+fn misread_number(edit rng: Rng, issued: Issued) -> Text {
+  var chars = copy issued.chars
+  for places in [issued.number_at, issued.number_at, issued.number_at, issued.checked_at()] {
+    at = places[rng.below(places.size)]
+    if rng.below(2) == 0 { chars[at] = misread(edit rng, chars[at]) }
+  }
+
+  issued.lines(chars)
+}
+
+test "a list of forms that's out of date spoils nothing but the number" (
+  seed: u64,
+  guesses: Guesses,
+) {
+  var rng = random.new(seed)
+  for _ in 0..20 {
+    issued = issuer.issue(edit rng)
+    scan = misread_number(edit rng, issued)
+    plain = read_document(scan, today, guesses)
+    document = read_document_with_forms(scan, today, guesses, issued.nearby_forms(edit rng))
+    if document.number_form != :out_of_form { continue }
+    expect document == Document {
+      ..plain,
+      number: match plain.number {
+        :verified(only) | :repaired(only) | :unchecked(only) => :unconfirmed([only])
+        :ambiguous(all) | :unconfirmed(all) => :unconfirmed(all)
+        :unreadable(scanned) => :unreadable(scanned)
+      },
+      number_form: :out_of_form,
+      repairs: plain.repairs.filter(repair => repair.field != :number),
+      blind_spots: plain.blind_spots.filter(spot => spot.field != :number),
+    }
+  }
+}
+
+test "reordering or repeating forms changes nothing, not even the candidates' order" (
+  seed: u64,
+  guesses: Guesses,
+) {
+  var rng = random.new(seed)
+  for _ in 0..10 {
+    issued = issuer.issue(edit rng)
+    scan = misread_number(edit rng, issued)
+    forms = issued.nearby_forms(edit rng) + issued.nearby_forms(edit rng)
+    var mixed = forms + forms.first_items(rng.below(4))
+    rng.shuffle(edit mixed)
+    expect read_document_with_forms(scan, today, guesses, mixed)
+      == read_document_with_forms(scan, today, guesses, forms)
   }
 }
