@@ -1,25 +1,68 @@
 //! Makes a crew list from scanned documents. A cell is left empty unless the reader settled on its
 //! value, and the last column says what a person should compare with the image.
+use std::error::Error;
 use stet_passport_lines::{
-    read_document, stet, BirthDate, Document, Field, NameReading, ReadingBirthDate, ReadingDate,
-    ReadingListText, ReadingSex, ReadingText, Sex, Swap, TimeDate,
+    check_forms, read_document_with_forms, stet, BirthDate, Document, Field, Form, FormFit,
+    NameReading, ReadDocumentWithFormsFailure as Failure, ReadingBirthDate, ReadingDate,
+    ReadingListText, ReadingSex, ReadingText, RefusedForms, Sex, Swap, TimeDate,
 };
 
 const HEADER: &str = "scan,surname,given names,nationality,born,sex,number,issuer,expires,notes\n";
 const MAX_GUESSES: i64 = 1;
 
+/// Reads a form from each line that isn't blank, or says why the list is refused.
+pub fn parse_forms(text: &str) -> Result<Vec<Form>, String> {
+    let (line_numbers, forms): (Vec<usize>, Vec<Form>) = (1..)
+        .zip(text.strip_prefix('\u{feff}').unwrap_or(text).lines())
+        .filter(|(_, line)| !line.trim().is_empty())
+        .map(|(number, line)| (number, form(line)))
+        .unzip();
+    match check_forms(&forms) {
+        Ok(()) => Ok(forms),
+        Err(stet::Error::Failed(RefusedForms::BadForm(bad))) => Err(format!(
+            "line {}: {}",
+            line_numbers[bad.position - 1],
+            bad.flaw
+        )),
+        Err(error) => Err(error.to_string()),
+    }
+}
+
+/// A line with too few or too many parts gets a bad pattern, so the library finds the first bad
+/// line, whatever is wrong with it.
+fn form(line: &str) -> Form {
+    let mut parts = line.split_whitespace();
+    Form {
+        letter: parts.next().unwrap_or_default().to_string(),
+        issuer: parts.next().unwrap_or_default().to_string(),
+        pattern: parts.collect::<Vec<_>>().join(" "),
+    }
+}
+
 /// Makes a row for each scan in the input. Scans are separated by blank lines.
-pub fn to_csv(input: &str, today: &TimeDate) -> Result<String, stet::CallError> {
+pub fn to_csv(input: &str, today: &TimeDate) -> Result<String, Box<dyn Error>> {
+    to_csv_with_forms(input, today, &[])
+}
+
+/// The same, with each number read by its issuer's forms.
+pub fn to_csv_with_forms(
+    input: &str,
+    today: &TimeDate,
+    forms: &[Form],
+) -> Result<String, Box<dyn Error>> {
     let lines: Vec<&str> = input.lines().collect();
     let scans = lines
         .split(|line| line.trim().is_empty())
         .filter(|scan| !scan.is_empty());
     let mut csv = String::from(HEADER);
     for (index, scan) in scans.enumerate() {
-        let (cells, notes) = match read_document(&scan.join("\n"), today, MAX_GUESSES) {
+        let read = read_document_with_forms(&scan.join("\n"), today, MAX_GUESSES, forms);
+        let (cells, notes) = match read {
             Ok(document) => row(&document),
-            Err(stet::Error::Failed(layout)) => (Default::default(), vec![layout.to_string()]),
-            Err(stet::Error::Call(error)) => return Err(error),
+            Err(stet::Error::Failed(Failure::UnknownLayout(layout))) => {
+                (Default::default(), vec![layout.to_string()])
+            }
+            Err(error) => return Err(error.into()),
         };
         // The notes hold no scanned text that could have a quote in it.
         csv += &format!(
@@ -53,6 +96,9 @@ macro_rules! cell {
 
 fn row(document: &Document) -> ([String; 8], Vec<String>) {
     let mut notes = Vec::new();
+    if document.number_form == FormFit::OutOfForm {
+        notes.push("number fits none of its issuer's forms".to_string());
+    }
     let (surname, given_names) = match &document.name {
         NameReading::Unchecked(name) => {
             if name.may_be_cut_short {

@@ -1,20 +1,32 @@
 //! Prints a crew list as CSV, from scans on standard input that are separated by blank lines.
 use std::error::Error;
+use std::fs;
 use std::io::{self, Write};
+use std::path::Path;
 use std::process::ExitCode;
-use stet_passport_lines::TimeDate;
+use stet_passport_lines::{Form, TimeDate};
 
 fn main() -> ExitCode {
-    let arguments: Vec<String> = std::env::args().skip(1).collect();
+    let arguments: Vec<_> = std::env::args_os().skip(1).collect();
     let today = match arguments.as_slice() {
-        [date] => parse_date(date),
+        [date] | [date, _] => date.to_str().and_then(parse_date),
         _ => None,
     };
     let Some(today) = today else {
-        eprintln!("usage: crew_list YYYY-MM-DD < SCANS, where the date is today's");
+        eprintln!("usage: crew_list YYYY-MM-DD [FORMS] < SCANS, where the date is today's");
         return ExitCode::from(2);
     };
-    match print_list(&today) {
+    let forms = match arguments.get(1).map(Path::new) {
+        None => Vec::new(),
+        Some(path) => match load_forms(path) {
+            Ok(forms) => forms,
+            Err(error) => {
+                eprintln!("crew_list: {}: {error}", path.display());
+                return ExitCode::from(2);
+            }
+        },
+    };
+    match print_list(&today, &forms) {
         Ok(()) => ExitCode::SUCCESS,
         Err(error) => {
             eprintln!("crew_list: {error}");
@@ -23,9 +35,13 @@ fn main() -> ExitCode {
     }
 }
 
-fn print_list(today: &TimeDate) -> Result<(), Box<dyn Error>> {
+fn load_forms(path: &Path) -> Result<Vec<Form>, Box<dyn Error>> {
+    Ok(crew_list::parse_forms(&fs::read_to_string(path)?)?)
+}
+
+fn print_list(today: &TimeDate, forms: &[Form]) -> Result<(), Box<dyn Error>> {
     let input = io::read_to_string(io::stdin())?;
-    let list = crew_list::to_csv(&input, today)?;
+    let list = crew_list::to_csv_with_forms(&input, today, forms)?;
     Ok(io::stdout().write_all(list.as_bytes())?)
 }
 
