@@ -93,9 +93,11 @@ fn patterns_for(document: Document, zone: Zone, listed: [Form]) -> List<Text> {
 // Both exports return what this does, so its claims are theirs. The patterns are those of the forms
 // that apply to the number.
 fn read_zone(zone: Zone, patterns: [Text], today: Today, guesses: Guesses) -> Document {
-  spec given = Scan { zone, slots: slots.of(zone), today, guesses }
+  spec given = Scan { zone, slots: slots.of(zone), patterns, today, guesses }
 
+  proved require patterns.is_empty() or slots.format_of(zone, :number) == :number
   claim result.layout == zone.layout
+  claim given.has_fit(result.number_form)
 
   // Rule 3. Each repair swaps a scanned character for a look-alike, and each value is what its
   // field says once the listed repairs are made.
@@ -146,7 +148,7 @@ fn document_of(
   proved require found.all_distinct(finding => finding.slot.field)
   proved require can_be_shown(found, zone.layout, today)
   claim never panics
-  claim result.layout == zone.layout
+  claim result.layout == zone.layout and result.number_form == fit
   claim every finding in found { result.shows(finding, today) }
   claim are_repairs_of(result.repairs, found, zone.layout)
 

@@ -70,6 +70,22 @@ proof fn accepted_has_only_look_alikes(scan: Scan, slot: Slot, chars: List<Char>
   claim formats.passes(slot.format, chars, scan.today)
   claim candidates.has_only_look_alikes(chars, slot.scanned)
   claim if slot.format == :name { names.is_mended(chars, slot.scanned) }
+
+  if scan.is_in_form(slot) { accepted_fits_a_form(scan, slot, chars) }
+}
+
+proof fn accepted_fits_a_form(scan: Scan, slot: Slot, chars: List<Char>) {
+  require scan.slots.has(slot), scan.accepts(slot, chars), scan.is_in_form(slot)
+  claim formats.passes(:number, chars, scan.today)
+  claim candidates.has_only_look_alikes(chars, slot.scanned)
+  claim any pattern in scan.patterns { forms.matches(chars, pattern) }
+
+  prove rules.is_form_candidate(chars, slot, scan.patterns, scan.today, scan.guesses)
+
+  unfold rules.is_form_candidate(chars, slot, scan.patterns, scan.today, scan.guesses)
+  if forms.is_allowed(chars, slot.scanned, scan.patterns, scan.guesses) {
+    forms.allowed_matches(chars, slot.scanned, scan.patterns, scan.guesses)
+  }
 }
 
 proof fn finding_has_only_look_alikes(scan: Scan, finding: Finding) {
@@ -291,7 +307,7 @@ proof fn wide_search_keeps(scan: Scan, whole: List<Char>) {
 
   prove every slot in scan.slots {
     if composite.covers(scan.zone.layout, slot.field) {
-      rules.is_candidate(slot.chars_in(whole), slot, scan.today, scan.guesses, true)
+      scan.is_candidate(slot, slot.chars_in(whole), true)
     }
   } by {
     own_candidate_is_wide(scan, slot, slot.chars_in(whole))
@@ -300,7 +316,7 @@ proof fn wide_search_keeps(scan: Scan, whole: List<Char>) {
 
 proof fn own_candidate_is_wide(scan: Scan, slot: Slot, chars: List<Char>) {
   require scan.is_own_candidate(slot, chars)
-  claim rules.is_candidate(chars, slot, scan.today, scan.guesses, true)
+  claim scan.is_candidate(slot, chars, true)
 
   if slot.format == :free_text {
     candidates.scan_is_allowed(chars, formats.kinds(:free_text, chars.size), scan.guesses)

@@ -164,6 +164,18 @@ pub proof fn scan_is_allowed(scanned: [Char], kinds: [Kind], guesses: Int) {
   if last >= 0 { scan_is_allowed(scanned[..last], kinds[..last], guesses) }
 }
 
+pub proof fn allowed_fits(chars: [Char], scanned: [Char], kinds: [Kind], guesses: Int) {
+  require is_allowed(chars, scanned, kinds, guesses)
+  decreases chars.size
+  claim kinds.size == chars.size and every at in 0..chars.size { fits(kinds[at], chars[at]) }
+
+  last = chars.size - 1
+  if last >= 0 {
+    cost = if is_guess(chars[last], scanned[last], kinds[last]) { 1 } else { 0 }
+    allowed_fits(chars[..last], scanned[..last], kinds[..last], guesses - cost)
+  }
+}
+
 // Whether each character is the scanned one, or a look-alike of it.
 pub spec fn has_only_look_alikes(chars: [Char], scanned: [Char]) -> Bool {
   chars.size == scanned.size and every at in 0..chars.size {

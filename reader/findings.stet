@@ -40,10 +40,12 @@ pub fn of(
   today: Today,
   guesses: Guesses,
 ) -> (List<Finding>, FormFit) {
-  spec scan = Scan { zone, slots: slots.of(zone), today, guesses }
+  spec scan = Scan { zone, slots: slots.of(zone), patterns, today, guesses }
 
+  proved require patterns.is_empty() or slots.format_of(zone, :number) == :number
   claim result.0.map(finding => finding.slot) == scan.slots
   claim scan.has_all_fields() and every finding in result.0 { finding.is_right(scan) }
+  claim scan.has_fit(result.1)
 
   all = slots.of(zone)
   number = all.first_where(slot => slot.field == :number) else panic("every layout has a number")
@@ -55,6 +57,8 @@ pub fn of(
   } else {
     :in_form
   }
+
+  proof fit_is_right(scan, in_form, fit)
 
   // The list of forms may be out of date, so a number that's out of form is searched without them.
   // Its candidates can then confirm the other fields, though it's never confirmed itself.
@@ -68,7 +72,7 @@ pub fn of(
 
   prove identical(searches.map(search => search.slot), all)
   prove scan.has_all_fields() and are_searched(scan, searches, false)
-  confirmed = confirm(zone, searches, today, guesses)
+  confirmed = confirm(zone, searches, proof_only(patterns), today, guesses)
   found = List.filled_by(searches.size, index => {
     if all[index].field == :number and fit == :out_of_form {
       Finding {
@@ -83,7 +87,9 @@ pub fn of(
   })
 
   prove every index, finding in found { finding.is_right(scan) } by {
-    if confirmed is some(passed) and passed.holds_for(all[index].field) {
+    if all[index].field == :number and fit == :out_of_form {
+      out_of_form_is_right(scan, searches[index], finding)
+    } else if confirmed is some(passed) and passed.holds_for(all[index].field) {
       confirmed_is_right(scan, passed.kept[index], finding)
     } else {
       unconfirmed_is_right(scan, searches[index], finding)
@@ -223,7 +229,7 @@ fn swap_at(layout: Layout, slot: Slot, index: Size, replacement: Char) -> Swap {
 
 // Searches by a field's own checks. A scan that passes them isn't second-guessed.
 fn search_alone(slot: Slot, today: Today, guesses: Guesses) -> Search {
-  claim result.slot == slot and is_searched(result, today, guesses, false)
+  claim result.slot == slot and is_searched_plainly(result, today, guesses, false)
 
   scanned = slot.scanned
   if formats.passes(slot.format, scanned, today) { return Search { slot, passing: [scanned] } }
@@ -234,12 +240,19 @@ fn search_alone(slot: Slot, today: Today, guesses: Guesses) -> Search {
 // Searches a number by its issuer's forms. A scan that passes its digit is second-guessed only if
 // it fits none of them.
 fn search_in_form(slot: Slot, patterns: [Text], today: Today, guesses: Guesses) -> Search {
+  proved require patterns.is_empty() or slot.format == :number
+  claim result.slot == slot and is_searched_in_form(result, patterns, today, guesses)
+
   scanned = slot.scanned
   if forms.fits_any(patterns, scanned) and formats.passes(:number, scanned, today) {
     return Search { slot, passing: [scanned] }
   }
 
   allowed = forms.allowed(patterns, scanned, guesses)
+  prove every chars in allowed { chars.size == scanned.size } by {
+    forms.allowed_matches(chars, scanned, patterns, guesses)
+  }
+
   Search { slot, passing: allowed.filter(chars => formats.passes(:number, chars, today)) }
 }
 
@@ -280,8 +293,14 @@ fn search_look_alikes(slot: Slot, today: Today, guesses: Guesses) -> Search {
 // Applies the composite check. It's the only check on a card's optional data, so that's taken as
 // it was scanned only if the check then rules nothing out. Otherwise the optional data may be
 // what's misread, and mustn't decide among another field's candidates.
-fn confirm(zone: Zone, searches: [Search], today: Today, guesses: Guesses) -> Confirmation? {
-  spec scan = Scan { zone, slots: searches.map(search => search.slot), today, guesses }
+fn confirm(
+  zone: Zone,
+  searches: [Search],
+  patterns: ProofOnly<[Text]>,
+  today: Today,
+  guesses: Guesses,
+) -> Confirmation? {
+  spec scan = Scan { zone, slots: searches.map(search => search.slot), patterns, today, guesses }
 
   proved require scan.has_all_fields() and are_searched(scan, searches, false)
   claim if result is some(passed) {
@@ -289,7 +308,9 @@ fn confirm(zone: Zone, searches: [Search], today: Today, guesses: Guesses) -> Co
       and passed.needs_guess == not scan.passes_without_guess()
       and every index, search in passed.kept {
         search.slot == searches[index].slot
-          and (is_confirmed(scan, search) or not scan.may_confirm(search.slot))
+          and (is_confirmed(scan, search)
+            or not scan.may_confirm(search.slot)
+            or scan.is_out_of_form(search.slot))
       }
   } else {
     every slot in scan.slots {
@@ -304,7 +325,9 @@ fn confirm(zone: Zone, searches: [Search], today: Today, guesses: Guesses) -> Co
   if as_scanned is some(confirmed) and keeps_every_candidate(confirmed, searches) {
     prove every index, search in confirmed {
       search.slot == searches[index].slot
-        and (is_confirmed(scan, search) or not scan.may_confirm(search.slot))
+        and (is_confirmed(scan, search)
+          or not scan.may_confirm(search.slot)
+          or scan.is_out_of_form(search.slot))
     } by {
       narrowed_is_confirmed(scan, searches, index, search, false)
     }
@@ -315,13 +338,19 @@ fn confirm(zone: Zone, searches: [Search], today: Today, guesses: Guesses) -> Co
   // As it was scanned, the optional data passes with no combination, or rules a candidate out.
   prove scan.needs_wide_search()
   widened = searches.map(search => widen(search, today, guesses))
+  prove every index, search in widened { is_searched(scan, search, true) } by {
+    widened_is_searched(scan, searches[index], search)
+  }
+
   prove are_searched(scan, widened, true)
   proof combinations_agree(scan, widened, true)
   confirmed = composite.narrow(zone, widened)
   proof if confirmed is some(kept) {
     prove every index, search in kept {
       search.slot == searches[index].slot
-        and (is_confirmed(scan, search) or not scan.may_confirm(search.slot))
+        and (is_confirmed(scan, search)
+          or not scan.may_confirm(search.slot)
+          or scan.is_out_of_form(search.slot))
     } by {
       narrowed_is_confirmed(scan, widened, index, search, true)
     }
@@ -343,7 +372,11 @@ fn keeps_every_candidate(kept: [Search], searches: [Search]) -> Bool {
 
 fn widen(search: Search, today: Today, guesses: Guesses) -> Search {
   claim result.slot == search.slot
-  claim if is_searched(search, today, guesses, false) { is_searched(result, today, guesses, true) }
+  claim if search.slot.format == :free_text {
+    is_searched_plainly(result, today, guesses, true)
+  } else {
+    result == search
+  }
 
   if search.slot.format != :free_text { return search }
   search_look_alikes(search.slot, today, guesses)

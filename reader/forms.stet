@@ -90,6 +90,8 @@ pub fn patterns_for(forms: [Form], document_code: Str, issuer: Str) -> List<Text
 // Whether a number's field, which ends with its check digit, has one of the patterns and then only
 // fillers.
 pub fn fits_any(patterns: [Text], chars: [Char]) -> Bool {
+  claim result == any pattern in patterns { matches(chars, pattern) }
+
   chars.size == number_width + 1 and patterns.any(pattern => fits(pattern, chars))
 }
 
@@ -105,9 +107,17 @@ fn fits(pattern: Str, chars: [Char]) -> Bool {
 // A swap may be free in one pattern and a guess in another, so each has a search of its own.
 pub fn allowed(patterns: [Text], scanned: [Char], guesses: Guesses) -> List<List<Char>> {
   require patterns.is_empty() or scanned.size == number_width + 1
+  claim result.all_distinct(chars => chars)
+  claim every chars: List<Char> {
+    result.has(chars) == is_allowed(chars, scanned, patterns, guesses)
+  }
 
   var found = Set<List<Char>>()
-  for pattern in patterns {
+  for index, pattern in patterns {
+    invariant every chars: List<Char> {
+      found.has(chars) == is_allowed(chars, scanned, patterns[..index], guesses)
+    }
+
     found.extend(candidates.allowed(scanned, kinds(pattern), guesses))
   }
 
@@ -115,7 +125,9 @@ pub fn allowed(patterns: [Text], scanned: [Char], guesses: Guesses) -> List<List
 }
 
 // The kind of character that each position of a number's field holds, if it has this pattern.
-pub fn kinds(pattern: Str) -> List<Kind> {
+fn kinds(pattern: Str) -> List<Kind> {
+  claim result == kinds_of(pattern)
+
   List.filled_by(number_width + 1, at => kind_at(pattern, at))
 }
 
@@ -127,5 +139,64 @@ fn kind_at(pattern: Str, at: Size) -> Kind {
     '@' => :letter
     '?' => :digit_or_letter
     else => :exactly(Char(symbol))
+  }
+}
+
+// Whether a number's field has the pattern, then only fillers, and then a digit.
+pub spec fn matches(chars: [Char], pattern: Str) -> Bool {
+  chars.size == 10 and chars[9] is '0'..='9' and every at in 0..9 {
+    if at < pattern.size { stands_for(pattern[at], chars[at]) } else { chars[at] == '<' }
+  }
+}
+
+spec fn stands_for(symbol: u8, char: Char) -> Bool {
+  match symbol {
+    '#' => char is '0'..='9'
+    '@' => char is 'A'..='Z'
+    '?' => char is '0'..='9' | 'A'..='Z'
+    else => Int(char) == symbol
+  }
+}
+
+// Whether some one pattern lets a number's field that was scanned like this be read as chars.
+pub spec fn is_allowed(chars: [Char], scanned: [Char], patterns: [Text], guesses: Int) -> Bool {
+  any pattern in patterns {
+    candidates.is_allowed(chars, scanned, kinds_of(pattern), guesses)
+  }
+}
+
+spec fn kinds_of(pattern: Str) -> [Kind] {
+  opaque
+
+  claim result.size == 10
+
+  range_list(0, 10).map(at => {
+    if at == 9 {
+      Kind.digit
+    } else if at < pattern.size {
+      kind_of(pattern[at])
+    } else {
+      Kind.filler
+    }
+  })
+}
+
+spec fn kind_of(symbol: u8) -> Kind {
+  claim every char: Char { candidates.fits(result, char) == stands_for(symbol, char) }
+
+  if symbol == '#' { return :digit }
+  if symbol == '@' { return :letter }
+  if symbol == '?' { :digit_or_letter } else { :exactly(Char(symbol)) }
+}
+
+pub proof fn allowed_matches(chars: [Char], scanned: [Char], patterns: [Text], guesses: Int) {
+  require is_allowed(chars, scanned, patterns, guesses)
+  claim any pattern in patterns { matches(chars, pattern) }
+  claim candidates.has_only_look_alikes(chars, scanned)
+
+  prove every pattern in patterns {
+    if candidates.is_allowed(chars, scanned, kinds_of(pattern), guesses) { matches(chars, pattern) }
+  } by {
+    candidates.allowed_fits(chars, scanned, kinds_of(pattern), guesses)
   }
 }

@@ -5,12 +5,20 @@ import ./candidates { Guesses }
 import ./composite
 import ./dates { Today }
 import ./formats
+import ./forms { FormFit }
 import ./layout { Zone }
 import ./names
 import ./slots { Field, Slot }
 
-// A zone that's being read, its fields, and the caller's arguments.
-pub spec data Scan { zone: Zone, slots: List<Slot>, today: Today, guesses: Guesses }
+// A zone that's being read, its fields, the patterns of the forms that apply to its number, and the
+// caller's other arguments.
+pub spec data Scan {
+  zone: Zone,
+  slots: List<Slot>,
+  patterns: List<Text>,
+  today: Today,
+  guesses: Guesses,
+}
 
 pub spec fn Scan.has_all_fields(self) -> Bool {
   (every slot in @slots { slot.is_in(@zone) })
@@ -24,6 +32,7 @@ pub spec fn Scan.has_all_fields(self) -> Bool {
 pub spec fn Scan.accepts(self, slot: Slot, chars: [Char]) -> Bool {
   opaque
 
+  if @is_out_of_form(slot) { return false }
   if not composite.covers(@zone.layout, slot.field) { return @is_own_candidate(slot, chars) }
 
   @may_confirm(slot) and @is_in_combination(slot, chars, @needs_wide_search())
@@ -63,7 +72,39 @@ pub spec fn Scan.accepts_nothing(self, slot: Slot) -> Bool {
 
 // Whether the characters are a candidate, going by the field's own checks alone.
 pub spec fn Scan.is_own_candidate(self, slot: Slot, chars: [Char]) -> Bool {
-  is_candidate(chars, slot, @today, @guesses, false)
+  @is_candidate(slot, chars, false)
+}
+
+// A number's forms decide its candidates, unless they leave it none.
+pub spec fn Scan.is_candidate(self, slot: Slot, chars: [Char], is_wide: Bool) -> Bool {
+  if @is_in_form(slot) {
+    is_form_candidate(chars, slot, @patterns, @today, @guesses)
+  } else {
+    is_plain_candidate(chars, slot, @today, @guesses, is_wide)
+  }
+}
+
+pub spec fn Scan.is_in_form(self, slot: Slot) -> Bool {
+  opaque
+
+  claim if result {
+    slot.field == :number and slot.format == :number and not @patterns.is_empty()
+  }
+
+  slot.field == :number
+    and slot.format == :number
+    and not @patterns.is_empty()
+    and any chars: List<Char> { is_form_candidate(chars, slot, @patterns, @today, @guesses) }
+}
+
+pub spec fn Scan.is_out_of_form(self, slot: Slot) -> Bool {
+  slot.field == :number and not @patterns.is_empty() and not @is_in_form(slot)
+}
+
+pub spec fn Scan.has_fit(self, fit: FormFit) -> Bool {
+  (fit == :no_form) == @patterns.is_empty() and every slot in @slots {
+    if slot.field == :number { (fit == :in_form) == @is_in_form(slot) }
+  }
 }
 
 // Whether a whole zone passes the composite digit, and has a candidate in each field that it
@@ -73,7 +114,7 @@ pub spec fn Scan.is_combination(self, whole: [Char], is_wide: Bool) -> Bool {
 
   composite.passes(@zone.layout, whole) and every slot in @slots {
     if composite.covers(@zone.layout, slot.field) {
-      is_candidate(slot.chars_in(whole), slot, @today, @guesses, is_wide)
+      @is_candidate(slot, slot.chars_in(whole), is_wide)
     }
   }
 }
@@ -103,7 +144,7 @@ pub spec fn Scan.has_check_digit(self, field: Field) -> Bool {
 
 // Whether the characters pass the field's own checks, and are allowed in place of the scan. A scan
 // that passes is its field's only candidate, except for optional data in a wide search.
-pub spec fn is_candidate(
+pub spec fn is_plain_candidate(
   chars: [Char],
   slot: Slot,
   today: Today,
@@ -116,6 +157,26 @@ pub spec fn is_candidate(
   if is_wide and slot.format == :free_text { return is_allowed(chars, slot, guesses) }
   if formats.passes(slot.format, slot.scanned, today) { return chars == slot.scanned }
   is_allowed(chars, slot, guesses) and not could_end_early(slot, today, guesses)
+}
+
+// Whether the characters pass a number's own digit, and one of the patterns allows them in place of
+// the scan. A scan that passes and matches a pattern is the only candidate.
+pub spec fn is_form_candidate(
+  chars: [Char],
+  slot: Slot,
+  patterns: [Text],
+  today: Today,
+  guesses: Guesses,
+) -> Bool {
+  opaque
+
+  if not formats.passes(:number, chars, today) { return false }
+  if formats.passes(:number, slot.scanned, today)
+      and any pattern in patterns { forms.matches(slot.scanned, pattern) } {
+    return chars == slot.scanned
+  }
+
+  forms.is_allowed(chars, slot.scanned, patterns, guesses)
 }
 
 pub spec fn is_allowed(chars: [Char], slot: Slot, guesses: Guesses) -> Bool {

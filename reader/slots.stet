@@ -31,7 +31,9 @@ pub table Format  | has_check_digit: Bool {
 
 // A field's positions include its own check digit, which comes last.
 pub data Slot { field: Field, format: Format, positions: List<Size>, scanned: List<Char> }
-  where scanned.size == positions.size and (format == :name or scanned.size <= candidates.max_size)
+  where scanned.size == positions.size
+    and (format == :name or scanned.size <= candidates.max_size)
+    and (format != :number or scanned.size == number_width + 1)
 
 // The length of the number's field, without its check digit.
 pub const number_width = 9
@@ -70,7 +72,11 @@ pub fn of(zone: Zone) -> List<Slot> {
 }
 
 // Whether a card's number runs on into its optional data.
-pub fn has_long_number(zone: Zone) -> Bool { of(zone).any(slot => slot.format == :long_number) }
+pub fn has_long_number(zone: Zone) -> Bool {
+  claim result == (format_of(zone, :number) == :long_number)
+
+  of(zone).any(slot => slot.format == :long_number)
+}
 
 fn card_slots(zone: Zone) -> List<Slot> {
   require zone.layout == :td1
@@ -151,6 +157,7 @@ fn number_and_optional_data(
 fn slot(zone: Zone, field: Field, format: Format, positions: [Size]) -> Slot {
   require is_inside(zone, positions)
   require format == :name or positions.size <= candidates.max_size
+  require format != :number or positions.size == number_width + 1
   proved require is_placed(zone, field, positions) and format == format_of(zone, field)
   claim result.is_in(zone) and result.field == field
 

@@ -3,15 +3,57 @@
 part of findings
 
 // Whether the search has each of its field's candidates once, and nothing else.
-spec fn is_searched(search: Search, today: Today, guesses: Guesses, is_wide: Bool) -> Bool {
+spec fn is_searched(scan: Scan, search: Search, is_wide: Bool) -> Bool {
   search.has_no_repeats() and every chars: List<Char> {
-    search.passing.has(chars) == rules.is_candidate(chars, search.slot, today, guesses, is_wide)
+    search.passing.has(chars) == scan.is_candidate(search.slot, chars, is_wide)
   }
+}
+
+spec fn is_searched_plainly(search: Search, today: Today, guesses: Guesses, is_wide: Bool) -> Bool {
+  search.has_no_repeats() and every chars: List<Char> {
+    search.passing.has(chars)
+      == rules.is_plain_candidate(chars, search.slot, today, guesses, is_wide)
+  }
+}
+
+spec fn is_searched_in_form(
+  search: Search,
+  patterns: [Text],
+  today: Today,
+  guesses: Guesses,
+) -> Bool {
+  search.has_no_repeats() and every chars: List<Char> {
+    search.passing.has(chars)
+      == rules.is_form_candidate(chars, search.slot, patterns, today, guesses)
+  }
+}
+
+proof fn fit_is_right(scan: Scan, search: Search, fit: FormFit) {
+  require scan.has_all_fields(), scan.slots.has(search.slot), search.slot.field == :number
+  require scan.patterns.is_empty() or search.slot.format == :number
+  require is_searched_in_form(search, scan.patterns, scan.today, scan.guesses)
+  require (fit == :no_form) == scan.patterns.is_empty()
+  require (fit == :in_form) == (not scan.patterns.is_empty() and not search.passing.is_empty())
+  claim scan.has_fit(fit)
+
+  unfold scan.is_in_form(search.slot)
+  if search.passing.first() is some(chars) { prove search.passing.has(chars) }
+}
+
+proof fn widened_is_searched(scan: Scan, search: Search, widened: Search) {
+  require is_searched(scan, search, false), widened.slot == search.slot
+  require if search.slot.format == :free_text {
+    is_searched_plainly(widened, scan.today, scan.guesses, true)
+  } else {
+    widened == search
+  }
+
+  claim is_searched(scan, widened, true)
 }
 
 spec fn are_searched(scan: Scan, searches: [Search], is_wide: Bool) -> Bool {
   searches.size == scan.slots.size and every index, search in searches {
-    search.slot == scan.slots[index] and is_searched(search, scan.today, scan.guesses, is_wide)
+    search.slot == scan.slots[index] and is_searched(scan, search, is_wide)
   }
 }
 
@@ -95,7 +137,9 @@ proof fn narrowed_is_confirmed(
   require any whole: List<Char> { scan.is_combination(whole, is_wide) }
   require composite.is_narrowed(kept, searches[index], scan.zone, searches)
   claim kept.slot == searches[index].slot
-  claim if scan.may_confirm(kept.slot) { is_confirmed(scan, kept) }
+  claim if scan.may_confirm(kept.slot) and not scan.is_out_of_form(kept.slot) {
+    is_confirmed(scan, kept)
+  }
 
   slot = searches[index].slot
   unfold composite.is_narrowed(kept, searches[index], scan.zone, searches)
@@ -104,7 +148,7 @@ proof fn narrowed_is_confirmed(
     prove every whole: List<Char> {
       if scan.is_combination(whole, is_wide) { kept.passing.has(slot.chars_in(whole)) }
     }
-  } else {
+  } else if not scan.is_out_of_form(slot) {
     prove every chars: List<Char> {
       scan.accepts(slot, chars) == scan.is_own_candidate(slot, chars)
     }
@@ -136,11 +180,25 @@ proof fn confirmed_is_right(scan: Scan, search: Search, finding: Finding) {
 }
 
 proof fn unconfirmed_is_right(scan: Scan, search: Search, finding: Finding) {
-  require search.slot.is_in(scan.zone), is_searched(search, scan.today, scan.guesses, false)
+  require search.slot.is_in(scan.zone), is_searched(scan, search, false)
+  require not scan.is_out_of_form(search.slot)
   require if composite.covers(scan.zone.layout, search.slot.field) {
     scan.accepts_nothing(search.slot) or not scan.may_confirm(search.slot)
   }
 
   require is_judged(finding, search, scan.zone.layout, false)
+  claim finding.is_right(scan)
+}
+
+proof fn out_of_form_is_right(scan: Scan, search: Search, finding: Finding) {
+  require scan.is_out_of_form(search.slot),
+    is_searched(scan, search, false),
+    finding.slot == search.slot
+  require if search.passing.is_empty() {
+    finding.reading is :unreadable(_)
+  } else {
+    finding.reading == :unconfirmed(search.passing)
+  }
+
   claim finding.is_right(scan)
 }
