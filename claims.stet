@@ -1,4 +1,4 @@
-// The words that the claims on read_document use. reader/rules.stet says what a candidate is.
+// The words that the claims in passport_lines.stet use. reader/rules.stet says what a candidate is.
 
 part of passport_lines
 
@@ -163,6 +163,23 @@ spec fn Document.passes_own_digit(self, slot: Slot, zone: Zone) -> Bool {
       or check_digit.ends_in_its_digit(chars)
       or every char in chars { char == '<' }
     else => false
+  }
+}
+
+// Whether the form applies to the document's number.
+spec fn Document.comes_under(self, form: Form, zone: Zone) -> Bool {
+  @document_code.settled() is some(code)
+    and @issuing_state.settled() is some(issuer)
+    and form.is_for(code, issuer)
+    and slots.format_of(zone, :number) != :long_number
+}
+
+// Whether the number's field fits the pattern, once the listed repairs are made.
+spec fn Document.number_matches(self, pattern: Str, zone: Zone) -> Bool {
+  opaque
+
+  any slot in slots.of(zone) {
+    slot.field == :number and forms.matches(slot.chars_in(@corrected(zone)), pattern)
   }
 }
 

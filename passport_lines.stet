@@ -2,7 +2,7 @@
 
 must only panic explicitly
 
-part claims, proofs/document
+part claims, proofs/document, proofs/forms
 
 import time { Date }
 import ./reader/candidates { Guesses }
@@ -75,19 +75,83 @@ export fn read_document_with_forms(
   max_guesses: Guesses,
   listed: [Form],
 ) -> Document fails RefusedForms | UnknownLayout {
+  claim succeeds == (forms.are_accepted(listed) and Zone.of(scan) succeeds)
+  claim if not forms.are_accepted(listed) { fails RefusedForms }
+
+  // The document is read with the patterns of just the forms that apply to it, as it's returned.
+  claim if succeeds {
+    result
+      == read_zone(Zone.of(scan), patterns_for(result, Zone.of(scan), listed), today, max_guesses)
+  }
+
+  claim if succeeds {
+    (result.number_form != :no_form)
+      == any form in listed { result.comes_under(form, Zone.of(scan)) }
+  }
+
+  // Rule 8.
+  claim if succeeds and result.number_form != :no_form and result.is_checked(:number) {
+    any form in listed {
+      result.comes_under(form, Zone.of(scan)) and result.number_matches(form.pattern, Zone.of(scan))
+    }
+  }
+
+  // Rule 10. The lemma order_of_forms_is_ignored has rule 9.
+  claim if succeeds and result.number_form == :no_form {
+    result == read_document(scan, today, max_guesses)
+  }
+
+  claim never panics except ["deep recursion"]
+  claim terminates
+
   forms.check_forms(listed)
   zone = Zone.of(scan)
 
   // Which forms apply depends on the code and the issuer as they're returned.
   plain = read_zone(zone, [], today, max_guesses)
   patterns = patterns_for(plain, zone, listed)
-  if patterns.is_empty() { plain } else { read_zone(zone, patterns, today, max_guesses) }
+  if patterns.is_empty() { return plain }
+  document = read_zone(zone, patterns, today, max_guesses)
+  proof forms_leave_the_issuer_alone(plain, document, zone, patterns, today, max_guesses)
+  document
 }
 
 fn patterns_for(document: Document, zone: Zone, listed: [Form]) -> List<Text> {
+  claim result.strictly_sorted((a, b) => a < b)
+  claim every pattern in result {
+    any form in listed { document.comes_under(form, zone) and form.pattern == pattern }
+  }
+
+  claim every form in listed {
+    if document.comes_under(form, zone) { result.has(form.pattern) }
+  }
+
+  claim result.is_empty() or slots.format_of(zone, :number) == :number
+
   code = document.document_code.settled() else return []
   issuer = document.issuing_state.settled() else return []
   if slots.has_long_number(zone) { [] } else { forms.patterns_for(listed, code, issuer) }
+}
+
+// Rule 9. Two lists with the same forms give the same answer, so long as neither is too long.
+pub proof fn order_of_forms_is_ignored(
+  scan: Str,
+  today: Today,
+  guesses: Guesses,
+  one: [Form],
+  other: [Form],
+) {
+  require every form in one { other.has(form) }
+  require every form in other { one.has(form) }
+  require other.size <= 1_000
+  claim if read_document_with_forms(scan, today, guesses, one) returns document {
+    read_document_with_forms(scan, today, guesses, other) == document
+  }
+
+  if Zone.of(scan) returns zone {
+    plain = read_zone(zone, [], today, guesses)
+    same_forms_give_the_same_patterns(plain, zone, one, other)
+  }
 }
 
 // Both exports return what this does, so its claims are theirs. The patterns are those of the forms
@@ -122,6 +186,12 @@ fn read_zone(zone: Zone, patterns: [Text], today: Today, guesses: Guesses) -> Do
     any whole: List<Char> { result.is_confirmed_by(whole, given) }
   }
 
+  // Rule 8. A number that's out of form is never verified or repaired.
+  claim if not patterns.is_empty() and result.is_checked(:number) {
+    result.number_form == :in_form
+      and any pattern in patterns { result.number_matches(pattern, zone) }
+  }
+
   // Rules 4 and 5. NameReading has no case for verified, and mending never hides a full field.
   claim every slot in given.slots {
     if slot.field == :name { result.has_right_name(slot, zone) }
@@ -135,6 +205,10 @@ fn read_zone(zone: Zone, patterns: [Text], today: Today, guesses: Guesses) -> Do
   proof findings_can_be_shown(found, given)
   document = document_of(zone, found, patterns, fit, today)
   proof document_is_right(document, found, given)
+  proof if not patterns.is_empty() and document.is_checked(:number) {
+    checked_number_matches(document, given)
+  }
+
   document
 }
 

@@ -58,6 +58,15 @@ RefusedForms is Shown {
 
 // Fails if a list of forms would be refused, so that a service can check its list as it loads it.
 export fn check_forms(forms: [Form]) fails RefusedForms {
+  claim succeeds == are_accepted(forms)
+  claim if forms.size > 1_000 { fails :too_many(_) }
+  claim if fails :too_many(count) { count == forms.size and count > 1_000 }
+  claim if fails :bad_form(bad) {
+    1 <= bad.position <= forms.size
+      and not forms[bad.position - 1].is_sound()
+      and every index in 0..bad.position - 1 { forms[index].is_sound() }
+  }
+
   if forms.size > max_forms { fail :too_many(forms.size) }
   for index, form in forms {
     if form.flaw() is some(flaw) { fail :bad_form(BadForm { position: index + 1, flaw }) }
@@ -65,6 +74,8 @@ export fn check_forms(forms: [Form]) fails RefusedForms {
 }
 
 fn Form.flaw(self) -> Flaw? {
+  claim (result is none) == @is_sound()
+
   if @letter is not "P" | "V" | "I" | "A" | "C" { return :letter }
   if not states.is_issuer(@issuer) { return :issuer }
   if not is_pattern(@pattern) { return :pattern }
@@ -79,6 +90,17 @@ fn is_pattern(text: Str) -> Bool {
 // Lists the patterns that an issuer has for documents with this code. They're sorted and have no
 // repeats, so nothing that's read with them depends on how the forms were listed.
 pub fn patterns_for(forms: [Form], document_code: Str, issuer: Str) -> List<Text> {
+  claim result.strictly_sorted((a, b) => a < b)
+  claim every pattern in result {
+    any form in forms {
+      form.is_for(document_code, issuer) and form.pattern == pattern
+    }
+  }
+
+  claim every form in forms {
+    if form.is_for(document_code, issuer) { result.has(form.pattern) }
+  }
+
   var patterns = forms
     .filter(form => document_code.starts_with(form.letter) and form.issuer == issuer)
     .map(form => form.pattern)
@@ -140,6 +162,21 @@ fn kind_at(pattern: Str, at: Size) -> Kind {
     '?' => :digit_or_letter
     else => :exactly(Char(symbol))
   }
+}
+
+pub spec fn are_accepted(forms: [Form]) -> Bool {
+  forms.size <= 1_000 and every form in forms { form.is_sound() }
+}
+
+spec fn Form.is_sound(self) -> Bool {
+  @letter is "P" | "V" | "I" | "A" | "C"
+    and states.is_issuer(@issuer)
+    and 1 <= @pattern.size <= 9
+    and every symbol in @pattern.bytes { symbol is '0'..='9' | 'A'..='Z' | '#' | '@' | '?' }
+}
+
+pub spec fn Form.is_for(self, document_code: Str, issuer: Str) -> Bool {
+  document_code.starts_with(@letter) and @issuer == issuer
 }
 
 // Whether a number's field has the pattern, then only fillers, and then a digit.

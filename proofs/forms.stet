@@ -1,0 +1,100 @@
+// Why a number fits the forms that apply to it, and why only those forms matter.
+
+part of passport_lines
+
+proof fn checked_number_matches(document: Document, scan: Scan) {
+  require scan.slots == slots.of(scan.zone),
+    scan.has_all_fields(),
+    scan.has_fit(document.number_form)
+  require every slot in scan.slots { document.has_right_verdict(slot, scan) }
+  require not scan.patterns.is_empty(), document.is_checked(:number)
+  claim document.number_form == :in_form
+  claim any pattern in scan.patterns { document.number_matches(pattern, scan.zone) }
+
+  if scan.slots.first_where(each => each.field == :number) is some(slot) {
+    chars = slot.chars_in(document.corrected(scan.zone))
+    unfold document.has_right_verdict(slot, scan)
+    unfold scan.accepts(slot, chars)
+    accepted_fits_a_form(scan, slot, chars)
+    if scan.patterns.first_where(each => forms.matches(chars, each)) is some(pattern) {
+      unfold document.number_matches(pattern, scan.zone)
+    }
+  }
+}
+
+spec fn is_read_from(document: Document, scan: Scan) -> Bool {
+  every slot in scan.slots {
+    document.has_value_in(slot, scan) and document.has_right_verdict(slot, scan)
+  }
+}
+
+spec fn have_same_issuer(one: Document, other: Document) -> Bool {
+  one.document_code.settled() == other.document_code.settled()
+    and one.issuing_state.settled() == other.issuing_state.settled()
+}
+
+proof fn forms_leave_the_issuer_alone(
+  plain: Document,
+  document: Document,
+  zone: Zone,
+  patterns: List<Text>,
+  today: Today,
+  guesses: Guesses,
+) {
+  spec without = Scan { zone, slots: slots.of(zone), patterns: [], today, guesses }
+  spec given = Scan { zone, slots: slots.of(zone), patterns, today, guesses }
+
+  require is_read_from(plain, without), is_read_from(document, given)
+
+  claim have_same_issuer(plain, document)
+
+  if given.slots.first_where(each => each.field == :document_code) is some(slot) {
+    code_is_the_same(plain, document, without, given, slot)
+  }
+
+  if given.slots.first_where(each => each.field == :issuing_state) is some(slot) {
+    code_is_the_same(plain, document, without, given, slot)
+  }
+}
+
+proof fn code_is_the_same(
+  plain: Document,
+  document: Document,
+  without: Scan,
+  given: Scan,
+  slot: Slot,
+) {
+  require without.zone == given.zone, without.today == given.today, without.guesses == given.guesses
+  require slot.field is :document_code | :issuing_state
+  require plain.has_value_in(slot, without), plain.has_right_verdict(slot, without)
+  require document.has_value_in(slot, given), document.has_right_verdict(slot, given)
+  claim if slot.field == :document_code {
+    plain.document_code.settled() == document.document_code.settled()
+  } else {
+    plain.issuing_state.settled() == document.issuing_state.settled()
+  }
+
+  prove every chars: List<Char> { without.accepts(slot, chars) == given.accepts(slot, chars) }
+
+  unfold plain.has_right_verdict(slot, without)
+  unfold document.has_right_verdict(slot, given)
+  unfold plain.has_value(slot.field, slot.chars_in(plain.corrected(given.zone)), given.today)
+  unfold document.has_value(slot.field, slot.chars_in(document.corrected(given.zone)), given.today)
+}
+
+proof fn same_forms_give_the_same_patterns(
+  document: Document,
+  zone: Zone,
+  one: [Form],
+  other: [Form],
+) {
+  require every form in one { other.has(form) }
+  require every form in other { one.has(form) }
+  claim patterns_for(document, zone, one) == patterns_for(document, zone, other)
+
+  same_members_sorted(
+    patterns_for(document, zone, one),
+    patterns_for(document, zone, other),
+    (a, b) => a < b,
+  )
+}
