@@ -115,6 +115,20 @@ test "a blind spot at a repaired character is a swap from the repair" {
   expect described(document.blind_spots) == "2:1 6>G"
 }
 
+test "a sound number from a series that isn't listed can be repaired into a listed form" {
+  expect_repair(scanned(lines("P<GBR", american.replace("6344", "G344"))), "634401672", "2:1 G>6")
+}
+
+test "a blind spot is one swap, so a form that's two away gives none" {
+  document = read_document_with_forms(
+    passport("6644016728USA8803115M3106028<<<<<<<<<<<<<<08"),
+    today,
+    1,
+    [form("P USA #########"), form("P USA @@#######")],
+  )
+  expect document.number == :verified("664401672") and document.blind_spots == []
+}
+
 test "a swap that a form leaves open takes a guess" {
   scan = passport("L0123457<0NZL8803115M3106028<<<<<<<<<<<<<<04")
   expect_repair(scanned(scan, each(1, 2)), "LD123457", "2:2 0>D")

@@ -1,4 +1,7 @@
-use stet_passport_lines::{read_document, stet, ReadingListText, ReadingText, TimeDate};
+use stet_passport_lines::{
+    read_document, read_document_with_forms, stet, Form, FormFit, ReadingListText, ReadingText,
+    TimeDate,
+};
 
 const TODAY: TimeDate = TimeDate {
     year: 2027,
@@ -19,6 +22,26 @@ fn the_widest_search_fits_in_a_few_megabytes() {
         .unwrap();
     assert!(matches!(card.number, ReadingText::Unconfirmed(all) if all.len() > 1));
     assert!(matches!(card.optional_data, ReadingListText::Ambiguous(_)));
+    assert_eq!(card.repairs, []);
+}
+
+#[test]
+fn the_widest_search_by_a_thousand_forms_fits_in_a_few_megabytes() {
+    // Each pattern forces its own swaps, and leaves at least four zeros to guess at.
+    let forms = Vec::from_iter((0..1000).map(|index: usize| {
+        let start = (0..5).map(|at| ['?', 'O', 'D', 'Q'][index >> (2 * at) & 3]);
+        Form {
+            letter: "I".into(),
+            issuer: "UTO".into(),
+            pattern: start.chain("????".chars()).collect(),
+        }
+    }));
+    let limits = stet::Limits::new().memory(16 << 20);
+    let card = limits
+        .run(|| read_document_with_forms(MOST_DOUBTFUL, &TODAY, 2, &forms))
+        .unwrap();
+    assert_eq!(card.number_form, FormFit::InForm);
+    assert!(matches!(card.number, ReadingText::Unconfirmed(all) if all.len() > 1000));
     assert_eq!(card.repairs, []);
 }
 
