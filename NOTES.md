@@ -8,6 +8,7 @@ None. The owner has decided these, and README.md gives the limit that each one s
 - Two look-alikes that cancel out aren't a blind spot.
 - No issuer's departure from Doc 9303 gets a special case until there are real scans of it. That covers
   C1 and C2, Belgian long numbers, 991231 and 000000.
+- A sound number from a series that the list of forms lacks can be repaired into a listed form.
 
 ## Rules that must always hold
 1. A checked field is repaired only when exactly one allowed candidate passes its checks.
