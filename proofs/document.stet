@@ -70,8 +70,6 @@ proof fn accepted_has_only_look_alikes(scan: Scan, slot: Slot, chars: List<Char>
   claim formats.passes(slot.format, chars, scan.today)
   claim candidates.has_only_look_alikes(chars, slot.scanned)
   claim if slot.format == :name { names.is_mended(chars, slot.scanned) }
-
-  if scan.is_in_form(slot) { accepted_fits_a_form(scan, slot, chars) }
 }
 
 proof fn accepted_fits_a_form(scan: Scan, slot: Slot, chars: List<Char>) {
@@ -80,9 +78,6 @@ proof fn accepted_fits_a_form(scan: Scan, slot: Slot, chars: List<Char>) {
   claim candidates.has_only_look_alikes(chars, slot.scanned)
   claim any pattern in scan.patterns { forms.matches(chars, pattern) }
 
-  prove rules.is_form_candidate(chars, slot, scan.patterns, scan.today, scan.guesses)
-
-  unfold rules.is_form_candidate(chars, slot, scan.patterns, scan.today, scan.guesses)
   if forms.is_allowed(chars, slot.scanned, scan.patterns, scan.guesses) {
     forms.allowed_matches(chars, slot.scanned, scan.patterns, scan.guesses)
   }

@@ -13,12 +13,7 @@ proof fn checked_number_matches(document: Document, scan: Scan) {
 
   if scan.slots.first_where(each => each.field == :number) is some(slot) {
     chars = slot.chars_in(document.corrected(scan.zone))
-    unfold document.has_right_verdict(slot, scan)
-    unfold scan.accepts(slot, chars)
     accepted_fits_a_form(scan, slot, chars)
-    if scan.patterns.first_where(each => forms.matches(chars, each)) is some(pattern) {
-      unfold document.number_matches(pattern, scan.zone)
-    }
   }
 }
 
@@ -52,6 +47,7 @@ proof fn forms_leave_the_issuer_alone(
     code_is_the_same(plain, document, without, given, slot)
   }
 
+  // The issuer's candidates don't depend on the patterns either.
   if given.slots.first_where(each => each.field == :issuing_state) is some(slot) {
     code_is_the_same(plain, document, without, given, slot)
   }
@@ -75,11 +71,6 @@ proof fn code_is_the_same(
   }
 
   prove every chars: List<Char> { without.accepts(slot, chars) == given.accepts(slot, chars) }
-
-  unfold plain.has_right_verdict(slot, without)
-  unfold document.has_right_verdict(slot, given)
-  unfold plain.has_value(slot.field, slot.chars_in(plain.corrected(given.zone)), given.today)
-  unfold document.has_value(slot.field, slot.chars_in(document.corrected(given.zone)), given.today)
 }
 
 proof fn same_forms_give_the_same_patterns(

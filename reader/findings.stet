@@ -249,10 +249,6 @@ fn search_in_form(slot: Slot, patterns: [Text], today: Today, guesses: Guesses) 
   }
 
   allowed = forms.allowed(patterns, scanned, guesses)
-  prove every chars in allowed { chars.size == scanned.size } by {
-    forms.allowed_matches(chars, scanned, patterns, guesses)
-  }
-
   Search { slot, passing: allowed.filter(chars => formats.passes(:number, chars, today)) }
 }
 

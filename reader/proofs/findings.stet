@@ -36,7 +36,6 @@ proof fn fit_is_right(scan: Scan, search: Search, fit: FormFit) {
   require (fit == :in_form) == (not scan.patterns.is_empty() and not search.passing.is_empty())
   claim scan.has_fit(fit)
 
-  unfold scan.is_in_form(search.slot)
   if search.passing.first() is some(chars) { prove search.passing.has(chars) }
 }
 
