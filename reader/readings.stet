@@ -3,7 +3,8 @@
 pub type Reading<T> =
   // It passes its check digits just as it was scanned.
   | verified(T)
-  // The scan fails its check digits, and this is the only allowed candidate that passes them.
+  // The scan fails its check digits, or is a number that fits none of its issuer's forms, and this
+  // is the only allowed candidate that passes.
   | repaired(T)
   // It has no check digit, so it's only known to have the right form. It may have had repairs.
   | unchecked(T)
