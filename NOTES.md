@@ -1,7 +1,11 @@
 # Notes
 
 ## Open questions
-None. The owner has decided these, and README.md gives the limit that each one sets:
+- Should a name be marked as possibly cut short if its line is too short, and ends in a letter? It is
+  for now. It may be a full field that lost a character, and the added fillers would hide that, against
+  rule 5. The cost is a needless mark on a name that only lost all of its last 1 to 5 fillers.
+
+The owner has decided these, and README.md gives the limit that each one sets:
 - The caller allows 0, 1 or 2 guesses in each field, and a swap that a position's type forces is free.
 - A repaired field is never called verified. The service decides whether a person looks.
 - A long number whose ending filler was read as K isn't repaired.
@@ -9,6 +13,8 @@ None. The owner has decided these, and README.md gives the limit that each one s
 - No issuer's departure from Doc 9303 gets a special case until there are real scans of it. That covers
   C1 and C2, Belgian long numbers, 991231 and 000000.
 - A sound number from a series that the list of forms lacks can be repaired into a listed form.
+- A blind spot is one swap, even where two would make a number fit another form.
+- A miscount on the name's line is taken to be at its end, and isn't looked for elsewhere.
 
 ## Rules that must always hold
 1. A checked field is repaired only when exactly one allowed candidate passes its checks.
@@ -22,6 +28,10 @@ None. The owner has decided these, and README.md gives the limit that each one s
 8. Where forms apply, a verified or repaired number fits one of them.
 9. Reordering or repeating forms never changes an answer.
 10. Where no form applies, every field, repair and blind spot is as it is without forms.
+11. Forgiving a miscount changes no field, repair, blind spot or crew list row of a scan whose lines
+    all have the right length.
+12. Only fillers are ever added or dropped, only at the end of the name's line, and the answer always
+    says how many.
 
 ## Other rules
 - A birth date is in the latest century that doesn't put it after today, so a holder who is 100 or
@@ -45,7 +55,15 @@ None. The owner has decided these, and README.md gives the limit that each one s
 - If the composite digit passes only with such a guess, the number and both dates are unconfirmed. The
   optional data is repaired or ambiguous, and a look-alike in the composite digit is still repaired.
 - Spaces, blank lines and a byte order mark at the very start are dropped, and aren't listed as repairs.
-  A line of the wrong length is refused, even if only its padding seems to be off.
+- The name's line is the first of two, or the last of three. The other lines have to be exactly right,
+  and give its length. If it's up to 5 short, fillers are added at its end. If it's up to 5 long, the
+  extra characters are dropped from its end, so long as they're all fillers, which a K isn't. These
+  aren't repairs, and don't depend on forms or the limit on guesses.
+- Any other scan of the wrong lengths is refused, with its lengths as they were scanned.
+- Added or dropped fillers are the last note in a crew list's row, as in "name line lengthened by 2" or
+  "name line shortened by 1".
+- A name is read with its fillers added or dropped, so an added one counts as a K's neighbour, and is in
+  the text of an unreadable name. Only the mark for a name that may be cut short ignores added fillers.
 - A card's number that runs on into the optional data is returned whole. A filler inside a number is
   kept as `<`.
 - A long number ends at the first filler that was scanned. If it fails its checks, and could pass its
