@@ -12,7 +12,7 @@ import ./reader/dates { BirthDate, Today }
 import ./reader/findings { Finding, Swap }
 import ./reader/formats { Sex }
 import ./reader/forms { Form, FormFit, RefusedForms }
-import ./reader/layout { Layout, UnknownLayout, Zone }
+import ./reader/layout { Layout, NameLine, UnknownLayout, Zone }
 import ./reader/names { Name }
 import ./reader/readings { Reading }
 import ./reader/rules { Scan }
@@ -32,6 +32,9 @@ pub data Document {
   document_code: Reading<Text>,
   issuing_state: Reading<Text>,
   name: NameReading,
+  // Whether fillers were added or dropped after the name, to give its line the right length. They
+  // aren't repairs.
+  name_line: NameLine = :as_scanned,
   number: Reading<Text>,
   // Whether any forms applied to the number, and whether it fits them.
   number_form: FormFit = :no_form,
@@ -51,7 +54,7 @@ pub data Document {
 }
 
 // Reads a document's recognized lines, which are separated by line breaks. Today's date decides the
-// century of each date.
+// century of each date. The name's line may have up to 5 fillers too few or too many at its end.
 //
 // A field that fails its checks is searched for look-alike characters. A swap that a position's
 // type forces, such as O to 0 in a date, is always tried. max_guesses limits the other swaps in
@@ -231,6 +234,7 @@ fn document_of(
     document_code: reading_of(found, :document_code, formats.document_code),
     issuing_state: reading_of(found, :issuing_state, states.parse),
     name: name_of(found),
+    name_line: zone.name_line,
     number: reading_of(found, :number, formats.number),
     number_form: fit,
     nationality: reading_of(found, :nationality, states.parse),

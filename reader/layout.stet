@@ -19,13 +19,19 @@ UnknownLayout is Shown {
   }
 }
 
+pub type Miscount = Int where 1 <= it <= 5
+
+// How many fillers were added at the end of the name's line, or dropped from it.
+pub type NameLine = as_scanned | lengthened(Miscount) | shortened(Miscount)
+
 // A document's machine-readable zone, with its lines joined end to end. A position is an index
 // into chars.
-pub data Zone { layout: Layout, chars: List<Char> }
+pub data Zone { layout: Layout, chars: List<Char>, name_line: NameLine }
   where chars.size == layout.line_count * layout.width
 
-// Spaces and blank lines are dropped, since recognition adds them and no zone has any. A line of
-// the wrong length is refused, since there's no telling which of its fields have moved.
+// Spaces and blank lines are dropped, since recognition adds them and no zone has any. It also
+// miscounts the fillers after a name, which is forgiven. Any other line of the wrong length is
+// refused, since there's no telling which of its fields have moved.
 pub fn Zone.of(scan: Str) -> Zone fails UnknownLayout {
   var chars = List<Char>(), line_lengths = List<Size>()
   for line in scan.lines() {
@@ -38,12 +44,31 @@ pub fn Zone.of(scan: Str) -> Zone fails UnknownLayout {
   }
 
   is_visa = chars.first() == 'V'
-  layout: Layout = match line_lengths {
-    [30, 30, 30] => :td1
-    [36, 36] => if is_visa { :mrv_b } else { :td2 }
-    [44, 44] => if is_visa { :mrv_a } else { :td3 }
+  (layout, start, length): (Layout, Size, Size) = match line_lengths {
+    [30, 30, last] => (:td1, 60, last)
+    [first, 36] => (if is_visa { :mrv_b } else { :td2 }, 0, first)
+    [first, 44] => (if is_visa { :mrv_a } else { :td3 }, 0, first)
     else => fail UnknownLayout { line_lengths }
   }
 
-  Zone { layout, chars }
+  name_line = fit(edit chars, start + length, start + layout.width)
+    else fail UnknownLayout { line_lengths }
+
+  Zone { layout, chars, name_line }
+}
+
+// Moves the end of the name's line to where it should be, if a few fillers are all that it takes.
+fn fit(edit chars: List<Char>, end: Size, right_end: Size) -> NameLine? {
+  require end <= chars.size
+
+  if end == right_end { return :as_scanned }
+  count = try Miscount.of((end - right_end).abs())
+  if end < right_end {
+    chars = chars[..end] + List.filled(count, '<') + chars[end..]
+    return :lengthened(count)
+  }
+
+  if chars[right_end..end].any(char => char != '<') { return none }
+  chars.remove_range(right_end, end)
+  :shortened(count)
 }

@@ -263,11 +263,15 @@ test "a scan with any characters in it is read" (seed: u64, noise: [(u8, Char)],
     chars[at % chars.size] = if char.is_space() { '<' } else { char }
   }
 
-  if chars[0] == '\u{feff}' {
-    // A byte order mark is dropped, which leaves the first line short.
-    expect read_document(issued.lines(chars), today, guesses) fails UnknownLayout { .. }
+  // A byte order mark is dropped, which leaves the first line short.
+  if rng.below(8) == 0 { chars[0] = '\u{feff}' }
+  scan = issued.lines(chars)
+  if chars[0] != '\u{feff}' {
+    expect read_document(scan, today, guesses).name_line == :as_scanned
+  } else if issued.layout == :td1 {
+    expect read_document(scan, today, guesses) fails UnknownLayout { line_lengths: [29, 30, 30] }
   } else {
-    expect read_document(issued.lines(chars), today, guesses) succeeds
+    expect read_document(scan, today, guesses).name_line == :lengthened(1)
   }
 }
 

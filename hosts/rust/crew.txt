@@ -10,3 +10,6 @@ PAPANDROPOULOUS<<JONATHON<ALEC
 
 P<UTOERIKSSON<<ANNA<MARIA<<<<<<<<<<<<<<<<
 L898902C36UTO7408122F1204159ZE184226B<<<<<10
+
+P<UTOERIKSSON<<ANNA<MARIA<<<<<<<<<<<<<<<<<<<
+L898902C36UTO7408122F1204159ZE184226B<<<<10
