@@ -264,7 +264,7 @@ test "a scan with any characters in it is read" (seed: u64, noise: [(u8, Char)],
   }
 
   // A byte order mark is dropped, which leaves the first line short.
-  if rng.below(8) == 0 { chars[0] = '\u{feff}' }
+  if each(false, true) { chars[0] = '\u{feff}' }
   scan = issued.lines(chars)
   if chars[0] != '\u{feff}' {
     expect read_document(scan, today, guesses).name_line == :as_scanned
