@@ -49,7 +49,11 @@ spec fn Document.has_value(self, field: Field, chars: [Char], today: Today) -> B
     } else {
       true
     }
-    :name => if @name is :unchecked(name) { names.parse(chars) == name } else { true }
+    :name => if @name is :unchecked(name) {
+      names.parse(chars, @name_line.added()) == name
+    } else {
+      true
+    }
     :number => if @number.settled() is some(number) {
       formats.number(chars) == number
     } else {
@@ -183,14 +187,16 @@ spec fn Document.number_matches(self, pattern: Str, zone: Zone) -> Bool {
   }
 }
 
-// Whether a name keeps its letters, and is marked exactly when it reaches the end of its field.
+// Whether a name keeps its letters, and is marked exactly when it reaches the end of what was
+// scanned of its field.
 spec fn Document.has_right_name(self, slot: Slot, zone: Zone) -> Bool {
   opaque
 
   chars = slot.chars_in(@corrected(zone))
+  last = chars.size - 1 - zone.name_line.added()
   names.is_mended(chars, slot.scanned) and match @name {
-    :unchecked(name) => name.may_be_cut_short == (chars.last() != '<')
-      and (name.may_be_cut_short or slot.scanned.last() is some('<' | 'K'))
+    :unchecked(name) => name.may_be_cut_short == (chars.get(last) != '<')
+      and (name.may_be_cut_short or slot.scanned.get(last) is some('<' | 'K'))
     :unreadable(_) => true
   }
 }

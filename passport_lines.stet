@@ -195,7 +195,8 @@ fn read_zone(zone: Zone, patterns: [Text], today: Today, guesses: Guesses) -> Do
       and any pattern in patterns { result.number_matches(pattern, zone) }
   }
 
-  // Rules 4 and 5. NameReading has no case for verified, and mending never hides a full field.
+  // Rules 4 and 5. NameReading has no case for verified, and neither mending nor an added filler
+  // ever hides a full field.
   claim every slot in given.slots {
     if slot.field == :name { result.has_right_name(slot, zone) }
   }
@@ -233,7 +234,7 @@ fn document_of(
     layout: zone.layout,
     document_code: reading_of(found, :document_code, formats.document_code),
     issuing_state: reading_of(found, :issuing_state, states.parse),
-    name: name_of(found),
+    name: name_of(found, zone.name_line.added()),
     name_line: zone.name_line,
     number: reading_of(found, :number, formats.number),
     number_form: fit,
@@ -265,10 +266,10 @@ fn in_reading_order(swaps: [Swap]) -> List<Swap> {
   swaps.sorted_by(each => (each.line, each.column))
 }
 
-fn name_of(found: [Finding]) -> NameReading {
-  proved require can_parse(found, :name, names.parse)
+fn name_of(found: [Finding], added: Size) -> NameReading {
+  proved require can_parse(found, :name, chars => names.parse(chars, added))
 
-  reading = reading_of(found, :name, names.parse)
+  reading = reading_of(found, :name, chars => names.parse(chars, added))
   if reading.settled() is some(name) { return :unchecked(name) }
   :unreadable(Text.from_chars(finding_of(found, :name).slot.scanned))
 }

@@ -24,6 +24,10 @@ pub type Miscount = Int where 1 <= it <= 5
 // How many fillers were added at the end of the name's line, or dropped from it.
 pub type NameLine = as_scanned | lengthened(Miscount) | shortened(Miscount)
 
+pub fn NameLine.added(self) -> Size {
+  if self is :lengthened(count) { count } else { 0 }
+}
+
 // A document's machine-readable zone, with its lines joined end to end. A position is an index
 // into chars.
 pub data Zone { layout: Layout, chars: List<Char>, name_line: NameLine }

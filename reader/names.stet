@@ -6,13 +6,16 @@ import ./candidates
 pub data Name {
   surname: Text,
   given_names: Text,
-  // The name fills its field, so the issuer may have had to leave some of it out.
+  // The name fills its field, or all that was scanned of it, so the issuer may have had to leave
+  // some of it out.
   may_be_cut_short: Bool,
 }
 
-pub fn parse(chars: [Char]) -> Name? {
-  claim if result is some(name) {
-    name.may_be_cut_short == (chars[chars.size - 1] is 'A'..='Z')
+// The field may end in some fillers that were added to a short line. They don't show that the name
+// has ended, since a full field that lost a character gets them too.
+pub fn parse(chars: [Char], added: Size = 0) -> Name? {
+  claim if result is some(name) and added < chars.size {
+    name.may_be_cut_short == (chars[chars.size - 1 - added] is 'A'..='Z')
   }
 
   if not chars.all(char => char is 'A'..='Z' | '<') { return none }
@@ -26,7 +29,7 @@ pub fn parse(chars: [Char]) -> Name? {
   Name {
     surname: words(chars[..surname_end]),
     given_names: words(chars[surname_end..]),
-    may_be_cut_short: chars.last() != '<',
+    may_be_cut_short: chars.get(chars.size - 1 - added) != '<',
   }
 }
 

@@ -103,3 +103,33 @@ test "a miscount elsewhere on the line isn't looked for" {
   expect moved.name == :unchecked(Name { ..john_smith, surname: "MITH" })
   expect moved.issuing_state == :unreadable("BRS") and moved.name_line == :lengthened(1)
 }
+
+// Whether the name is marked as possibly cut short, if it's read.
+fn is_marked(name_line: Str) -> Bool? {
+  card = scanned("{short_card.lines()[..2].join("\n")}\n{name_line}")
+  :unchecked(name) = card.name else return none
+  name.may_be_cut_short
+}
+
+test is_marked {
+  "PAPANDROPOULOUS<<JONATHON<ALEC"   => true
+  "PAPANDROPOULOUS<<JONATHON<ALEC<<" => true
+  "PAPANDROPOULOUS<<JONATHON<ALE"    => true
+  "PAPANDROPOULOUS<<JONATHON"        => true
+  "PAPANDROPOULOUS<<JONATHON0"       => true
+  "PAPANDROPOULOUS<<JONATHON<"       => false
+  "PAPANDROPOULOUS<<JONATHON<<K"     => false
+  "PAPANDROPOULOUS<<JONATHON<<E"     => none
+}
+
+test "a name that fills its field is still marked, whichever character its line loses" {
+  full = "PAPANDROPOULOUS<<JONATHON<ALEC"
+  lost = each(0..30)
+  expect is_marked(full[..lost] + full[lost + 1..]) == true
+}
+
+test "an added filler is a K's neighbour, and is in the text of an unreadable name" {
+  card = short_card.replace("SMITH<<JOHN<<<<<<<<<<<<<<<<", "WOLFESCHLEGELSTEINHAUSENBERK")
+  expect described(scanned(card).blind_spots) == "3:28 K><"
+  expect scanned(card.replace("WOLF", "W?LF")).name == :unreadable("W?LFESCHLEGELSTEINHAUSENBERK<<")
+}
