@@ -3,7 +3,7 @@
 use std::error::Error;
 use stet_passport_lines::{
     check_forms, read_document_with_forms, stet, BirthDate, Document, Field, Form, FormFit,
-    NameReading, ReadDocumentWithFormsFailure as Failure, ReadingBirthDate, ReadingDate,
+    NameLine, NameReading, ReadDocumentWithFormsFailure as Failure, ReadingBirthDate, ReadingDate,
     ReadingListText, ReadingSex, ReadingText, RefusedForms, Sex, Swap, TimeDate,
 };
 
@@ -160,6 +160,11 @@ fn row(document: &Document) -> ([String; 8], Vec<String>) {
         .iter()
         .filter(|swap| matches!(swap.field, Field::Name | Field::Number));
     notes.extend(in_cells.map(|swap| describe(swap, "could be")));
+    match document.name_line {
+        NameLine::AsScanned => {}
+        NameLine::Lengthened(count) => notes.push(format!("name line lengthened by {count}")),
+        NameLine::Shortened(count) => notes.push(format!("name line shortened by {count}")),
+    }
     (cells, notes)
 }
 

@@ -103,6 +103,29 @@ fn a_name_that_may_have_run_together_has_a_note() {
 }
 
 #[test]
+fn a_miscount_of_the_fillers_is_the_last_note() {
+    let row = |length: usize| {
+        only_row(&format!(
+            "{:<<length$}\n5364013723GBR8803115M3106028<<<<<<<<<<<<<<08",
+            "P<GBRSMITH<<JOHN"
+        ))
+    };
+    let start = "1,SMITH,JOHN,GBR,1988-03-11,M,536401372,GBR,2031-06-02,\"6 at 2:3 could be G";
+    for (length, end) in [
+        (39, "; name line lengthened by 5"),
+        (43, "; name line lengthened by 1"),
+        (44, ""),
+        (45, "; name line shortened by 1"),
+        (49, "; name line shortened by 5"),
+    ] {
+        assert_eq!(row(length), format!("{start}{end}\""));
+    }
+    for length in [38, 50] {
+        assert!(row(length).ends_with(&format!("their lengths are [{length}, 44]\"")));
+    }
+}
+
+#[test]
 fn a_repair_arrives_as_rust_values() {
     let passport = read_document(&PASSPORT.replace("902C3", "9O2C3"), &TODAY, 1).unwrap();
     assert_eq!(passport.number, ReadingText::Repaired("L898902C3".into()));
