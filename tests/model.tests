@@ -7,6 +7,7 @@ import ../passport_lines { Document, read_document, read_document_with_forms }
 import ../reader/candidates { Guesses }
 import ../reader/findings { Swap }
 import ../reader/forms { Form, FormFit }
+import ../reader/layout { NameLine, UnknownLayout }
 import ../reader/readings { Reading }
 import ../reader/slots { Field }
 import ../reader/states
@@ -362,14 +363,62 @@ fn doubtful_ks(name: Str) -> List<Int> {
   })
 }
 
+// Tries each number of fillers that the name's line may have lost or gained. Returns the zone's
+// characters, and how many fillers were added, which is negative if they were dropped.
+fn recounted(lines: [Text]) -> (List<Char>, Int)? {
+  name_at = if lines.size == 3 { 2 } else { 0 }
+  for added in -5..=5 {
+    var tried = copy lines
+    fillers = "<".repeat(added.abs())
+    tried[name_at] = if added >= 0 {
+      lines[name_at] + fillers
+    } else {
+      lines[name_at].strip_suffix(fillers) else continue
+    }
+
+    if tried.map(line => line.size) is [30, 30, 30] | [36, 36] | [44, 44] {
+      return (tried.join("").char_list(), added)
+    }
+  }
+
+  none
+}
+
+table fillers_added(name_line: NameLine) -> Int {
+  :as_scanned        => 0
+  :lengthened(count) => count
+  :shortened(count)  => -count
+}
+
 fn expect_agreement(issued: Issued, chars: [Char], guesses: Guesses, forms: [Form] = []) {
+  expect_agreement_on(issued, issued.lines(chars), guesses, forms)
+}
+
+fn expect_agreement_on(issued: Issued, scan: Str, guesses: Guesses, forms: [Form]) {
+  lines = scan.lines().map(line => Text(line))
+  (chars, added) = recounted(lines) else {
+    expect read_document_with_forms(scan, today, guesses, forms) fails UnknownLayout { .. }
+    _ = read_document(scan, today, guesses) catch refusal {
+      expect refusal.line_lengths == lines.map(line => line.size)
+      return
+    }
+
+    panic("the scan was read")
+  }
+
   parts = parts_of(issued, chars)
   formed = by_form(parts, forms, guesses)
   (modeled, fit) = readings_by_form(issued, parts, formed, guesses)
   var expected = List<Text>(), repairs = List<Swap>(), blind_spots = List<Swap>()
   for field, reading in modeled {
     part = parts[field]
-    if part.field != :composite_digit { expected.push(outcome(reading, text => part.value(text))) }
+
+    // Added fillers don't show that a name has ended.
+    unseen = if part.field == :name { max(added, 0) } else { 0 }
+    if part.field != :composite_digit {
+      expected.push(outcome(reading, text => part.value(text[..text.size - unseen])))
+    }
+
     text = reading.settled() else continue
     if part.field == :name {
       blind_spots.extend(doubtful_ks(text).map(at => part.swap(issued, at, '<')))
@@ -388,11 +437,10 @@ fn expect_agreement(issued: Issued, chars: [Char], guesses: Guesses, forms: [For
     }
   }
 
-  document = read_document_with_forms(issued.lines(chars), today, guesses, forms)
-  if fit == :no_form {
-    expect document == read_document(issued.lines(chars), today, guesses)
-  }
+  document = read_document_with_forms(scan, today, guesses, forms)
+  if fit == :no_form { expect document == read_document(scan, today, guesses) }
 
+  expect document.layout == issued.layout and fillers_added(document.name_line) == added
   expect outcomes(document) == expected and document.number_form == fit
   expect document.repairs == repairs.sorted_by(each => (each.line, each.column))
   expect document.blind_spots == blind_spots.sorted_by(each => (each.line, each.column))
@@ -483,5 +531,48 @@ test "the reader agrees with the model when there are forms" (seed: u64, guesses
     damage(edit rng, edit chars, [1, 2, 3, 4], 1)
     if rng.below(4) == 0 { chars[0] = issuer.misread(edit rng, chars[0]) }
     expect_agreement(issued, chars, guesses, issued.nearby_forms(edit rng))
+  }
+}
+
+// Loses or gains up to so many characters, mostly fillers at the end. The first character stays,
+// since a V there would change the layout.
+fn miscount(edit rng: Rng, line: Str, most: Int) -> Text {
+  var chars = line.char_list()
+  is_longer = rng.below(2) == 0
+  for _ in 0..rng.below(most + 1) {
+    at = if rng.below(8) == 0 { 1 + rng.below(chars.size - 1) } else { chars.size - 1 }
+    if is_longer {
+      chars.insert(at + 1, Char("<<<<<<<<KC"[rng.below(10)]))
+    } else {
+      _ = chars.remove(at)
+    }
+  }
+
+  Text.from_chars(chars)
+}
+
+test "the reader agrees with the model when lines are miscounted" (seed: u64, guesses: Guesses) {
+  var rng = random.new(seed)
+  for _ in 0..20 {
+    issued = issuer.issue(edit rng)
+    var chars = copy issued.chars
+
+    // Some names reach the end of their field, or nearly do.
+    if rng.below(3) == 0 {
+      given_at = issued.name_at[issued.surname.size + 2..issued.name_at.size - rng.below(7)]
+      for at in given_at { chars[at] = 'A' }
+    }
+
+    damage(edit rng, edit chars, issued.name_at, 2)
+    damage(edit rng, edit chars, issued.number_at, 1)
+    var lines = issued.lines(chars).lines().map(line => Text(line))
+    for index, edit line in lines {
+      is_names = index == issued.name_at[0] / issued.width()
+      if is_names or rng.below(5) == 0 {
+        line = miscount(edit rng, line, if is_names { 7 } else { 2 })
+      }
+    }
+
+    expect_agreement_on(issued, lines.join("\n"), guesses, issued.nearby_forms(edit rng))
   }
 }
