@@ -193,7 +193,7 @@ spec fn Document.has_right_name(self, slot: Slot, zone: Zone) -> Bool {
   opaque
 
   chars = slot.chars_in(@corrected(zone))
-  last = chars.size - 1 - zone.name_line.added()
+  last = chars.size - 1 - (if zone.name_line is :lengthened(count) { count } else { 0 })
   names.is_mended(chars, slot.scanned) and match @name {
     :unchecked(name) => name.may_be_cut_short == (chars.get(last) != '<')
       and (name.may_be_cut_short or slot.scanned.get(last) is some('<' | 'K'))

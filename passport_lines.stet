@@ -61,7 +61,7 @@ pub data Document {
 // each field, and 1 suits most scans.
 export fn read_document(scan: Str, today: Today, max_guesses: Guesses) -> Document
     fails UnknownLayout {
-  // Any scan that has a layout is read. Telling which one it has is only tested.
+  // Any scan that has a layout is read. Zone.of claims which scans do, and rules 11 and 12.
   claim succeeds == (Zone.of(scan) succeeds)
   claim if succeeds { result == read_zone(Zone.of(scan), [], today, max_guesses) }
   claim never panics except ["deep recursion"]
@@ -116,6 +116,10 @@ export fn read_document_with_forms(
   if patterns.is_empty() { return plain }
   document = read_zone(zone, patterns, today, max_guesses)
   proof forms_leave_the_issuer_alone(plain, document, zone, patterns, today, max_guesses)
+  prove any form in listed {
+    document.comes_under(form, zone) and form.pattern == patterns[0]
+  }
+
   document
 }
 
@@ -163,7 +167,7 @@ fn read_zone(zone: Zone, patterns: [Text], today: Today, guesses: Guesses) -> Do
   spec given = Scan { zone, slots: slots.of(zone), patterns, today, guesses }
 
   proved require patterns.is_empty() or slots.format_of(zone, :number) == :number
-  claim result.layout == zone.layout
+  claim result.layout == zone.layout and result.name_line == zone.name_line
   claim given.has_fit(result.number_form)
 
   // Rule 3. Each repair swaps a scanned character for a look-alike, and each value is what its
@@ -226,7 +230,8 @@ fn document_of(
   proved require found.all_distinct(finding => finding.slot.field)
   proved require can_be_shown(found, zone.layout, today)
   claim never panics
-  claim result.layout == zone.layout and result.number_form == fit
+  claim result.layout == zone.layout and result.name_line == zone.name_line
+  claim result.number_form == fit
   claim every finding in found { result.shows(finding, today) }
   claim are_repairs_of(result.repairs, found, zone.layout)
 
@@ -234,7 +239,7 @@ fn document_of(
     layout: zone.layout,
     document_code: reading_of(found, :document_code, formats.document_code),
     issuing_state: reading_of(found, :issuing_state, states.parse),
-    name: name_of(found, zone.name_line.added()),
+    name: name_of(found, zone.name_line),
     name_line: zone.name_line,
     number: reading_of(found, :number, formats.number),
     number_form: fit,
@@ -266,10 +271,10 @@ fn in_reading_order(swaps: [Swap]) -> List<Swap> {
   swaps.sorted_by(each => (each.line, each.column))
 }
 
-fn name_of(found: [Finding], added: Size) -> NameReading {
-  proved require can_parse(found, :name, chars => names.parse(chars, added))
+fn name_of(found: [Finding], name_line: NameLine) -> NameReading {
+  proved require can_parse(found, :name, chars => names.parse(chars))
 
-  reading = reading_of(found, :name, chars => names.parse(chars, added))
+  reading = reading_of(found, :name, chars => names.parse(chars, name_line.added()))
   if reading.settled() is some(name) { return :unchecked(name) }
   :unreadable(Text.from_chars(finding_of(found, :name).slot.scanned))
 }

@@ -36,6 +36,7 @@ proof fn document_is_right(document: Document, found: [Finding], scan: Scan) {
   require found.map(finding => finding.slot) == scan.slots
   require every finding in found { document.shows(finding, scan.today) }
   require are_repairs_of(document.repairs, found, scan.zone.layout)
+  require document.name_line == scan.zone.name_line
   claim document.only_swaps_look_alikes(scan.zone)
   claim every index, slot in scan.slots {
     document.has_value_in(slot, scan)
@@ -193,6 +194,7 @@ proof fn name_is_right(document: Document, found: [Finding], scan: Scan, finding
   require are_right(found, scan), found.has(finding), scan.slots.has(finding.slot)
   require finding.slot.field == :name, document.shows(finding, scan.today)
   require are_repairs_of(document.repairs, found, scan.zone.layout)
+  require document.name_line == scan.zone.name_line
   claim document.has_right_name(finding.slot, scan.zone)
 
   corrected_has_the_finding(document, found, scan, finding)

@@ -37,9 +37,24 @@ pub data Zone { layout: Layout, chars: List<Char>, name_line: NameLine }
 // miscounts the fillers after a name, which is forgiven. Any other line of the wrong length is
 // refused, since there's no telling which of its fields have moved.
 pub fn Zone.of(scan: Str) -> Zone fails UnknownLayout {
+  spec lines = without_spaces(scan.lines())
+
+  claim succeeds == can_be_read(lines)
+  claim if fails UnknownLayout(refusal) { refusal.line_lengths == lines.map(line => line.size) }
+
+  // Rule 11.
+  claim if lines.map(line => line.size) is [30, 30, 30] | [36, 36] | [44, 44] {
+    succeeds and result.name_line == :as_scanned
+  }
+
+  // Rule 12.
+  claim if succeeds { result.is_made_from(lines) }
+
   var chars = List<Char>(), line_lengths = List<Size>()
-  for line in scan.lines() {
+  for at, line in scan.lines() {
     invariant chars.size == line_lengths.sum()
+    invariant line_lengths == without_spaces(scan.lines()[..at]).map(each => each.size)
+    invariant chars == without_spaces(scan.lines()[..at]).flat_map(each => each)
 
     kept = line.char_list().filter(char => not char.is_space())
     if kept.is_empty() { continue }
@@ -47,6 +62,9 @@ pub fn Zone.of(scan: Str) -> Zone fails UnknownLayout {
     chars.extend(kept)
   }
 
+  prove line_lengths == lines.map(line => line.size)
+  prove chars == lines.flat_map(line => line)
+  proof lines_are_joined(lines)
   is_visa = chars.first() == 'V'
   (layout, start, length): (Layout, Size, Size) = match line_lengths {
     [30, 30, last] => (:td1, 60, last)
@@ -64,6 +82,17 @@ pub fn Zone.of(scan: Str) -> Zone fails UnknownLayout {
 // Moves the end of the name's line to where it should be, if a few fillers are all that it takes.
 fn fit(edit chars: List<Char>, end: Size, right_end: Size) -> NameLine? {
   require end <= chars.size
+  claim (result is not none)
+    == (right_end - 5 <= end <= right_end + 5
+      and every at in right_end..end { (old chars)[at] == '<' })
+  claim match result {
+    some(:as_scanned) => end == right_end and chars == old chars
+    some(:lengthened(count)) => end + count == right_end
+      and chars == (old chars)[..end] + List.filled(count, '<') + (old chars)[end..]
+    some(:shortened(count)) =>
+      end - count == right_end and chars == (old chars)[..right_end] + (old chars)[end..]
+    none => true
+  }
 
   if end == right_end { return :as_scanned }
   count = try Miscount.of((end - right_end).abs())
@@ -75,4 +104,52 @@ fn fit(edit chars: List<Char>, end: Size, right_end: Size) -> NameLine? {
   if chars[right_end..end].any(char => char != '<') { return none }
   chars.remove_range(right_end, end)
   :shortened(count)
+}
+
+// The characters of each line that isn't blank.
+spec fn without_spaces(lines: [Str]) -> [List<Char>] {
+  lines
+    .map(line => line.char_list().filter(char => not char.is_space()))
+    .filter(line => not line.is_empty())
+}
+
+spec fn can_be_read(lines: [List<Char>]) -> Bool {
+  match lines {
+    [first, second, name] => first.size == 30 and second.size == 30 and is_near(name, 30)
+    [name, other] => other.size is 36 | 44 and is_near(name, other.size)
+    else => false
+  }
+}
+
+spec fn is_near(line: [Char], width: Int) -> Bool {
+  width - 5 <= line.size <= width + 5 and every at in 0..line.size { at < width or line[at] == '<' }
+}
+
+// Whether the zone has just these lines, but for the fillers that it says were added or dropped.
+spec fn Zone.is_made_from(self, lines: [List<Char>]) -> Bool {
+  match lines {
+    [first, second, name] => @layout == :td1
+      and @chars[..30] == first
+      and @chars[30..60] == second
+      and @name_line.turns(name, @chars[60..])
+    [name, other] => @layout != :td1
+      and @name_line.turns(name, @chars[..@layout.width])
+      and @chars[@layout.width..] == other
+    else => false
+  }
+}
+
+spec fn NameLine.turns(self, scanned: [Char], fitted: [Char]) -> Bool {
+  match self {
+    :as_scanned => fitted == scanned
+    :lengthened(count) => fitted == scanned + List.filled(count, '<')
+    :shortened(count) => fitted + List.filled(count, '<') == scanned
+  }
+}
+
+proof fn lines_are_joined(lines: [List<Char>]) {
+  claim if lines.size == 2 { lines.flat_map(line => line) == lines[0] + lines[1] }
+  claim if lines.size == 3 {
+    lines.flat_map(line => line) == lines[0] + lines[1] + lines[2]
+  }
 }
