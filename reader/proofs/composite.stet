@@ -315,6 +315,8 @@ proof fn passes_by_position(layout: Layout, positions: [Size], whole: [Char]) {
   chars = chars_at(whole, positions)
   if layout == :td1 { prove chars == whole[5..37] + whole[38..45] + whole[48..60] }
   if layout == :td2 { prove chars == whole[36..46] + whole[49..56] + whole[57..72] }
+
+  // The prover finds this one by itself, but it shows what a passport's digit covers.
   if layout == :td3 { prove chars == whole[44..54] + whole[57..64] + whole[65..88] }
 }
 
