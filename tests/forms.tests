@@ -165,6 +165,38 @@ test "no form applies to another issuer or document, or to one that's in doubt" 
   expect document == read_document(scan, today, 1)
 }
 
+fn chinese(code: Str) -> Text {
+  "{"{code}CHNWANG<<WEI".pad_end(44, '<')}\nEA1OO23459CHN9003141M3106028<<<<<<<<<<<<<<00"
+}
+
+test "a form applies though the code is ambiguous or unreadable" {
+  code = each("P0", "P7")
+  guesses: Guesses = each(0, 1, 2)
+  document = read_document_with_forms(chinese(code), today, guesses, [form("P CHN E@#######")])
+  expect document.number == :repaired("EA1002345") and document.number_form == :in_form
+  expect described(document.repairs) == "2:4 O>0, 2:5 O>0"
+  expect document.document_code
+    == if code == "P0" and guesses > 0 { :ambiguous(["PO", "PD", "PQ"]) } else { :unreadable(code) }
+}
+
+test "no form applies if the code starts with another character" {
+  (code, line) = each(("70", "P CHN E@#######"), ("P0", "V CHN E@#######"))
+  document = read_document_with_forms(chinese(code), today, each(0, 1, 2), [form(line)])
+  expect document.number == :verified("EA1OO2345") and document.number_form == :no_form
+}
+
+test "a code that starts with 1 has the forms for I" {
+  scan = """
+    1DUTOXY1OO23454<<<<<<<<<<<<<<<
+    9003141M3106028UTO<<<<<<<<<<<0
+    SMITH<<JOHN<<<<<<<<<<<<<<<<<<<
+    """
+  card = read_document_with_forms(scan, today, 1, [form("I UTO @@#######")])
+  expect card.document_code == :ambiguous(["ID", "IO", "IQ"])
+  expect card.number == :repaired("XY1002345") and card.number_form == :in_form
+  expect described(card.repairs) == "1:9 O>0, 1:10 O>0"
+}
+
 test "Germany's forms go by the code that's returned" {
   scan = lines("P<D<<", british)
   expect read_document_with_forms(scan, today, 1, [form("P D #########")]).number_form == :in_form
