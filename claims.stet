@@ -170,11 +170,11 @@ spec fn Document.passes_own_digit(self, slot: Slot, zone: Zone) -> Bool {
   }
 }
 
-// Whether the form applies to the document's number.
+// Whether the form applies to the document's number. Of the code, only the first character that was
+// scanned counts.
 spec fn Document.comes_under(self, form: Form, zone: Zone) -> Bool {
-  @document_code.settled() is some(code)
-    and @issuing_state.settled() is some(issuer)
-    and form.is_for(code, issuer)
+  form.letter == (if zone.chars[0] == '1' { "I" } else { Text.from_chars([zone.chars[0]]) })
+    and @issuing_state.settled() == form.issuer
     and slots.format_of(zone, :number) != :long_number
 }
 

@@ -146,12 +146,12 @@ fn Part.fits(self, text: Str) -> Bool {
 
 // The number once for each form that applies to it.
 fn by_form(parts: [Part], forms: [Form], guesses: Int) -> List<Part> {
-  [code] = parts[Int(Field.document_code)].passing(guesses) else return []
+  letter = parts[Int(Field.document_code)].scanned[..1].replace("1", "I")
   [state] = parts[Int(Field.issuing_state)].passing(guesses) else return []
   number = parts[Int(Field.number)]
   if number.scanned.size > 10 { return [] }
   forms
-    .filter(form => form.letter == code[..1] and form.issuer == state.trim_chars("<"))
+    .filter(form => form.letter == letter and form.issuer == state.trim_chars("<"))
     .map(form => Part { ..number, pattern: form.pattern })
 }
 

@@ -315,6 +315,26 @@ fn misread_number(edit rng: Rng, issued: Issued) -> Text {
   issued.lines(chars)
 }
 
+test "the code's second character changes nothing about the number" (
+  seed: u64,
+  stray: Char,
+  guesses: Guesses,
+) {
+  var rng = random.new(seed)
+  issued = issuer.issue(edit rng)
+  var scan = misread_number(edit rng, issued).char_list()
+  if rng.below(2) == 0 { scan[0] = misread(edit rng, scan[0]) }
+  forms = issued.nearby_forms(edit rng)
+  expected = read_document_with_forms(Text.from_chars(scan), today, guesses, forms)
+
+  // A space is dropped, so it's never the second character.
+  for second in "{issuer.alphabet}<{stray}".char_list().filter(char => not char.is_space()) {
+    scan[1] = second
+    document = read_document_with_forms(Text.from_chars(scan), today, guesses, forms)
+    expect document.number_form == expected.number_form and document.number == expected.number
+  }
+}
+
 test "a list of forms that's out of date spoils nothing but the number" (
   seed: u64,
   guesses: Guesses,
