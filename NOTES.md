@@ -32,6 +32,7 @@ The owner has decided these, and README.md gives the limit that each one sets:
     all have the right length.
 12. Only fillers are ever added or dropped, only at the end of the name's line, and the answer always
     says how many.
+13. The code's second character never decides whether a form applies.
 
 ## Other rules
 - A birth date is in the latest century that doesn't put it after today, so a holder who is 100 or
@@ -74,8 +75,9 @@ The owner has decided these, and README.md gives the limit that each one sets:
   1 to 9 characters. So `D<<` is a bad issuer, and a form for D doesn't apply to DEU.
 - A list of more than 1,000 forms, counting repeats, fails the call before any form is looked at.
   Otherwise its first bad form does, before the scan is looked at.
-- A form applies if the document code's first letter and the issuing state, after repairs, are its own.
-  None does if either field is ambiguous or unreadable, or to a long number.
+- A form applies if its letter is the code's first scanned character, with 1 counting as I, and its
+  issuer is the issuing state after repairs. The code may be ambiguous or unreadable. None applies if
+  the issuing state is, or to a long number.
 - Where forms apply, a number that fits one and passes its digit as scanned is the only candidate.
   Otherwise the candidates are the look-alikes that fit one and pass, each counted once. Guesses are
   counted for each form by itself, and a swap is free if that form leaves only one choice.

@@ -110,7 +110,7 @@ export fn read_document_with_forms(
   forms.check_forms(listed)
   zone = Zone.of(scan)
 
-  // Which forms apply depends on the code and the issuer as they're returned.
+  // Which forms apply depends on the issuer as it's returned.
   plain = read_zone(zone, [], today, max_guesses)
   patterns = patterns_for(plain, zone, listed)
   if patterns.is_empty() { return plain }
@@ -135,9 +135,10 @@ fn patterns_for(document: Document, zone: Zone, listed: [Form]) -> List<Text> {
 
   claim result.is_empty() or slots.format_of(zone, :number) == :number
 
-  code = document.document_code.settled() else return []
+  // The code may be in doubt for its second character, which says nothing about the forms.
+  letter = if zone.chars[0] == '1' { "I" } else { Text.from_chars(zone.chars[..1]) }
   issuer = document.issuing_state.settled() else return []
-  if slots.has_long_number(zone) { [] } else { forms.patterns_for(listed, code, issuer) }
+  if slots.has_long_number(zone) { [] } else { forms.patterns_for(listed, letter, issuer) }
 }
 
 // Rule 9. Two lists with the same forms give the same answer, so long as neither is too long.

@@ -23,11 +23,6 @@ spec fn is_read_from(document: Document, scan: Scan) -> Bool {
   }
 }
 
-spec fn have_same_issuer(one: Document, other: Document) -> Bool {
-  one.document_code.settled() == other.document_code.settled()
-    and one.issuing_state.settled() == other.issuing_state.settled()
-}
-
 proof fn forms_leave_the_issuer_alone(
   plain: Document,
   document: Document,
@@ -41,36 +36,22 @@ proof fn forms_leave_the_issuer_alone(
 
   require is_read_from(plain, without), is_read_from(document, given)
 
-  claim have_same_issuer(plain, document)
+  claim plain.issuing_state.settled() == document.issuing_state.settled()
 
-  if given.slots.first_where(each => each.field == :document_code) is some(slot) {
-    code_is_the_same(plain, document, without, given, slot)
-  }
-
-  // The issuer's candidates don't depend on the patterns either.
   if given.slots.first_where(each => each.field == :issuing_state) is some(slot) {
-    code_is_the_same(plain, document, without, given, slot)
+    issuer_is_the_same(plain, document, without, given, slot)
   }
 }
 
-proof fn code_is_the_same(
-  plain: Document,
-  document: Document,
-  without: Scan,
-  given: Scan,
-  slot: Slot,
-) {
-  require without.zone == given.zone, without.today == given.today, without.guesses == given.guesses
-  require slot.field is :document_code | :issuing_state
-  require plain.has_value_in(slot, without), plain.has_right_verdict(slot, without)
-  require document.has_value_in(slot, given), document.has_right_verdict(slot, given)
-  claim if slot.field == :document_code {
-    plain.document_code.settled() == document.document_code.settled()
-  } else {
-    plain.issuing_state.settled() == document.issuing_state.settled()
-  }
+// The issuer's candidates don't depend on the patterns, or on any other field.
+proof fn issuer_is_the_same(one: Document, other: Document, first: Scan, second: Scan, slot: Slot) {
+  require first.today == second.today, first.guesses == second.guesses
+  require slot.field == :issuing_state
+  require one.has_value_in(slot, first), one.has_right_verdict(slot, first)
+  require other.has_value_in(slot, second), other.has_right_verdict(slot, second)
+  claim one.issuing_state.settled() == other.issuing_state.settled()
 
-  prove every chars: List<Char> { without.accepts(slot, chars) == given.accepts(slot, chars) }
+  prove every chars: List<Char> { first.accepts(slot, chars) == second.accepts(slot, chars) }
 }
 
 proof fn same_forms_give_the_same_patterns(

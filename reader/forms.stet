@@ -87,23 +87,20 @@ fn is_pattern(text: Str) -> Bool {
     and text.bytes.all(symbol => symbol is '#' | '@' | '?' | 'A'..='Z' | '0'..='9')
 }
 
-// Lists the patterns that an issuer has for documents with this code. They're sorted and have no
+// Lists the patterns that an issuer has for documents with this letter. They're sorted and have no
 // repeats, so nothing that's read with them depends on how the forms were listed.
-pub fn patterns_for(forms: [Form], document_code: Str, issuer: Str) -> List<Text> {
+pub fn patterns_for(forms: [Form], letter: Str, issuer: Str) -> List<Text> {
   claim result.strictly_sorted((a, b) => a < b)
   claim every pattern in result {
-    any form in forms {
-      form.is_for(document_code, issuer) and form.pattern == pattern
-    }
+    any form in forms { form.is_for(letter, issuer) and form.pattern == pattern }
   }
 
   claim every form in forms {
-    if form.is_for(document_code, issuer) { result.has(form.pattern) }
+    if form.is_for(letter, issuer) { result.has(form.pattern) }
   }
 
-  var patterns = forms
-    .filter(form => document_code.starts_with(form.letter) and form.issuer == issuer)
-    .map(form => form.pattern)
+  var patterns =
+    forms.filter(form => form.letter == letter and form.issuer == issuer).map(form => form.pattern)
   patterns.sort()
   patterns.dedup()
   patterns
@@ -175,8 +172,8 @@ spec fn Form.is_sound(self) -> Bool {
     and every symbol in @pattern.bytes { symbol is '0'..='9' | 'A'..='Z' | '#' | '@' | '?' }
 }
 
-pub spec fn Form.is_for(self, document_code: Str, issuer: Str) -> Bool {
-  document_code.starts_with(@letter) and @issuer == issuer
+pub spec fn Form.is_for(self, letter: Str, issuer: Str) -> Bool {
+  @letter == letter and @issuer == issuer
 }
 
 // Whether a number's field has the pattern, then only fillers, and then a digit.

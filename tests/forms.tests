@@ -151,14 +151,13 @@ test "a visa's number can be out of form, though it has no composite digit" {
 }
 
 test "a form applies to an issuer that was repaired" {
-  document = scanned(lines("P<6BR", british.replace("536", "53G")))
+  document = scanned(lines(each("P<6BR", "P06BR", "P?6BR"), british.replace("536", "53G")))
   expect document.issuing_state == :unchecked("GBR")
   expect_repair(document, "536401372", "1:3 6>G, 2:3 G>6")
 }
 
-test "no form applies to another issuer or document, or to one that's in doubt" {
-  scan =
-    lines(each("P<UTO", "V<GBR", "P0GBR", "P?GBR", "P<GB0", "P<GB?"), british.replace("536", "53G"))
+test "no form applies to another issuer or document, or to an issuer that's in doubt" {
+  scan = lines(each("P<UTO", "V<GBR", "?<GBR", "P<GB0", "P<GB?"), british.replace("536", "53G"))
   document = read_document_with_forms(scan, today, 1, listed + [form("P GBD #"), form("P GBO #")])
   expect document.number == :verified("53G401372") and document.number_form == :no_form
   expect described(document.blind_spots) == "2:3 G>6" and document.has_verified_dates()
