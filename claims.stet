@@ -178,6 +178,11 @@ spec fn Document.comes_under(self, form: Form, zone: Zone) -> Bool {
     and slots.format_of(zone, :number) != :long_number
 }
 
+spec fn differ_only_in_second_character(one: Zone, other: Zone) -> Bool {
+  one.layout == other.layout
+    and every at in 0..one.chars.size { at == 1 or one.chars[at] == other.chars[at] }
+}
+
 // Whether the number's field fits the pattern, once the listed repairs are made.
 spec fn Document.number_matches(self, pattern: Str, zone: Zone) -> Bool {
   opaque

@@ -162,6 +162,26 @@ pub proof fn order_of_forms_is_ignored(
   }
 }
 
+// Rule 13. Two zones that differ only in the code's second character come under the same forms,
+// which are picked after a reading without any.
+pub proof fn second_character_is_ignored(one: Zone, other: Zone, today: Today, guesses: Guesses) {
+  spec first = read_zone(one, [], today, guesses)
+  spec second = read_zone(other, [], today, guesses)
+
+  require differ_only_in_second_character(one, other)
+
+  claim every form: Form {
+    first.comes_under(form, one) == second.comes_under(form, other)
+  }
+
+  code_leaves_the_forms_alone(
+    first,
+    second,
+    Scan { zone: one, slots: slots.of(one), patterns: [], today, guesses },
+    Scan { zone: other, slots: slots.of(other), patterns: [], today, guesses },
+  )
+}
+
 // Both exports return what this does, so its claims are theirs. The patterns are those of the forms
 // that apply to the number.
 fn read_zone(zone: Zone, patterns: [Text], today: Today, guesses: Guesses) -> Document {

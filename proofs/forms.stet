@@ -43,6 +43,28 @@ proof fn forms_leave_the_issuer_alone(
   }
 }
 
+proof fn code_leaves_the_forms_alone(one: Document, other: Document, first: Scan, second: Scan) {
+  require first.slots == slots.of(first.zone), second.slots == slots.of(second.zone)
+  require first.today == second.today, first.guesses == second.guesses
+  require differ_only_in_second_character(first.zone, second.zone)
+  require is_read_from(one, first), is_read_from(other, second)
+  claim every form: Form {
+    one.comes_under(form, first.zone) == other.comes_under(form, second.zone)
+  }
+
+  prove first.zone.chars[0] == second.zone.chars[0]
+  prove slots.format_of(first.zone, :number) == slots.format_of(second.zone, :number)
+
+  if first.slots.first_where(each => each.field == :issuing_state) is some(slot) {
+    if second.slots.first_where(each => each.field == :issuing_state) is some(twin) {
+      slots.issuer_is_at_the_start(first.zone, slot)
+      slots.issuer_is_at_the_start(second.zone, twin)
+      prove slot == twin
+      issuer_is_the_same(one, other, first, second, slot)
+    }
+  }
+}
+
 // The issuer's candidates don't depend on the patterns, or on any other field.
 proof fn issuer_is_the_same(one: Document, other: Document, first: Scan, second: Scan, slot: Slot) {
   require first.today == second.today, first.guesses == second.guesses

@@ -183,6 +183,14 @@ proof fn span_has(positions: [Size], from: Int, to: Int) {
   claim every at in from..to { positions.has(at) } by { prove positions[at - from] == at }
 }
 
+pub proof fn issuer_is_at_the_start(zone: Zone, slot: Slot) {
+  require slot.is_in(zone), slot.field == :issuing_state
+  claim slot.positions == [2, 3, 4] and slot.scanned == zone.chars[2..5] and slot.format == :state
+
+  unfold slot.is_in(zone)
+  prove slot.positions.has(2) and slot.positions.has(3) and slot.positions.has(4)
+}
+
 // The characters that are at the slot's positions in a whole zone.
 pub spec fn Slot.chars_in(self, whole: [Char]) -> [Char] {
   @positions.map(at => whole.get(at) else '<')
