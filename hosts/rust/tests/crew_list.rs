@@ -125,6 +125,50 @@ fn a_miscount_of_the_fillers_is_the_last_note() {
     }
 }
 
+fn passport_row(start: &str, length: usize, nationality: &str) -> String {
+    only_row(&format!(
+        "{start:<<length$}\n5334013720{nationality}8803115M3106028<<<<<<<<<<<<<<04"
+    ))
+}
+
+#[test]
+fn a_name_and_issuer_that_may_be_shifted_have_a_note() {
+    assert_eq!(
+        passport_row("PAUSANDERSON<<JOHN", 43, "AUS"),
+        "1,NDERSON,JOHN,AUS,1988-03-11,M,533401372,USA,2031-06-02,\
+         \"name and issuer may be shifted; name line lengthened by 1\""
+    );
+    assert_eq!(
+        passport_row("P<D<KLEIN<<HANS", 43, "D<<"),
+        "1,LEIN,HANS,D,1988-03-11,M,533401372,D,2031-06-02,\
+         \"K at 1:5 repaired to <; name and issuer may be shifted; name line lengthened by 1\""
+    );
+    assert_eq!(
+        passport_row("P<<GBRSMITH<<JOHN", 45, "GBR"),
+        "1,RSMITH,JOHN,GBR,1988-03-11,M,533401372,,2031-06-02,\
+         \"issuer is unreadable; name and issuer may be shifted; name line shortened by 1\""
+    );
+}
+
+#[test]
+fn a_shift_takes_both_a_miscount_and_a_doubt_about_the_issuer() {
+    for (length, nationality, cell, notes) in [
+        (43, "GBR", "GBR", "name line lengthened by 1"),
+        (
+            43,
+            "6BR",
+            "GBR",
+            "6 at 2:11 repaired to G; name line lengthened by 1",
+        ),
+        (44, "AUS", "AUS", ""),
+    ] {
+        assert_eq!(
+            passport_row("P<GBRSMITH<<JOHN", length, nationality),
+            format!("1,SMITH,JOHN,{cell},1988-03-11,M,533401372,GBR,2031-06-02,\"{notes}\"")
+        );
+    }
+}
+
 #[test]
 fn a_repair_arrives_as_rust_values() {
     let passport = read_document(&PASSPORT.replace("902C3", "9O2C3"), &TODAY, 1).unwrap();
