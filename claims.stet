@@ -206,6 +206,13 @@ spec fn Document.has_right_name(self, slot: Slot, zone: Zone) -> Bool {
   }
 }
 
+// Whether the issuer is returned just as it was scanned, and is the nationality that's returned.
+spec fn Document.has_nationality_as_scanned_issuer(self, zone: Zone) -> Bool {
+  @corrected(zone)[2..5] == zone.chars[2..5]
+    and @issuing_state.settled() is some(issuer)
+    and @nationality.settled() == issuer
+}
+
 spec type Verdict = verified | repaired | unchecked | ambiguous | unconfirmed | unreadable
 
 // The composite digit has none, though it can have a repair.

@@ -35,6 +35,10 @@ pub data Document {
   // Whether fillers were added or dropped after the name, to give its line the right length. They
   // aren't repairs.
   name_line: NameLine = :as_scanned,
+  // The miscount may have been before the name, so that a letter has moved between it and the
+  // issuer. That's said of any first line that had fillers added or dropped, unless the issuer
+  // needed no repair and is the holder's nationality.
+  may_be_shifted: Bool = false,
   number: Reading<Text>,
   // Whether any forms applied to the number, and whether it fits them.
   number_form: FormFit = :no_form,
@@ -225,6 +229,12 @@ fn read_zone(zone: Zone, patterns: [Text], today: Today, guesses: Guesses) -> Do
   claim every slot in given.slots {
     if slot.field == :name { result.has_right_name(slot, zone) }
   }
+
+  // Rule 14. None of the claims above depends on this warning.
+  claim result.may_be_shifted
+    == (zone.layout != :td1
+      and zone.name_line != :as_scanned
+      and not result.has_nationality_as_scanned_issuer(zone))
 
   // Rule 6. The one recursion goes a level deeper for each character of a field.
   claim never panics except ["deep recursion"]

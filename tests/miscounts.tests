@@ -1,7 +1,9 @@
 // Reads scans that have too few or too many fillers after the name.
 
+import random
 import time { Date }
 import ../passport_lines { Document, read_document, read_document_with_forms }
+import ../reader/candidates { Guesses }
 import ../reader/dates { BirthDate }
 import ../reader/findings { Swap }
 import ../reader/forms { Form }
@@ -102,6 +104,32 @@ test "a miscount elsewhere on the line isn't looked for" {
   moved = scanned(passport(44).replace("P<", "P"))
   expect moved.name == :unchecked(Name { ..john_smith, surname: "MITH" })
   expect moved.issuing_state == :unreadable("BRS") and moved.name_line == :lengthened(1)
+}
+
+test "a slip before a national's name is warned of, unless it leaves the issuer as it was" (
+  seed: u64,
+  guesses: Guesses,
+) {
+  var rng = random.new(seed)
+  for _ in 0..20 {
+    issued = issuer.issue(edit rng)
+    if issued.layout == :td1 { continue }
+    var chars = copy issued.chars
+    for index, at in issued.nationality_at { chars[at] = chars[2 + index] }
+    [top, bottom] = issued.lines(chars).lines() else panic("it has two lines")
+
+    // The line's end may be miscounted too, but not so that the two cancel out.
+    (at, count) = (rng.below(6), 1 + rng.below(2))
+    slipped = if rng.below(2) == 0 {
+      top[..at] + top[at + count..] + "<".repeat(rng.below(count))
+    } else {
+      top[..at] + ["<", "K", "A", "0"][rng.below(4)].repeat(count) + top[at..]
+    }
+
+    // A name that's pushed past the line's end is refused.
+    document = read_document("{slipped}\n{bottom}", today, guesses) catch _ { continue }
+    expect document.may_be_shifted or slipped[2..5] == top[2..5]
+  }
 }
 
 // Whether the name is marked as possibly cut short, if it's read.

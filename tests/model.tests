@@ -390,6 +390,12 @@ table fillers_added(name_line: NameLine) -> Int {
   :shortened(count)  => -count
 }
 
+// Whether the issuer was settled on just as it was scanned, and the nationality as the same.
+fn is_issuer_borne_out(parts: [Part], modeled: [Reading<Text>]) -> Bool {
+  scanned = parts[Int(Field.issuing_state)].scanned
+  [Field.issuing_state, Field.nationality].all(field => modeled[Int(field)].settled() == scanned)
+}
+
 fn expect_agreement(issued: Issued, chars: [Char], guesses: Guesses, forms: [Form] = []) {
   expect_agreement_on(issued, issued.lines(chars), guesses, forms)
 }
@@ -441,6 +447,8 @@ fn expect_agreement_on(issued: Issued, scan: Str, guesses: Guesses, forms: [Form
   if fit == :no_form { expect document == read_document(scan, today, guesses) }
 
   expect document.layout == issued.layout and fillers_added(document.name_line) == added
+  expect document.may_be_shifted
+    == (lines.size == 2 and added != 0 and not is_issuer_borne_out(parts, modeled))
   expect outcomes(document) == expected and document.number_form == fit
   expect document.repairs == repairs.sorted_by(each => (each.line, each.column))
   expect document.blind_spots == blind_spots.sorted_by(each => (each.line, each.column))
@@ -563,6 +571,12 @@ test "the reader agrees with the model when lines are miscounted" (seed: u64, gu
       for at in given_at { chars[at] = 'A' }
     }
 
+    // Most holders are nationals of the issuer.
+    if rng.below(3) > 0 {
+      for index, at in issued.nationality_at { chars[at] = chars[2 + index] }
+    }
+
+    damage(edit rng, edit chars, [2, 3, 4].list() + issued.nationality_at, 2)
     damage(edit rng, edit chars, issued.name_at, 2)
     damage(edit rng, edit chars, issued.number_at, 1)
     var lines = issued.lines(chars).lines().map(line => Text(line))
