@@ -33,6 +33,9 @@ The owner has decided these, and README.md gives the limit that each one sets:
 12. Only fillers are ever added or dropped, only at the end of the name's line, and the answer always
     says how many.
 13. The code's second character never decides whether a form applies.
+14. The answer warns that the name and issuer may be shifted exactly when a scan of two lines had fillers
+    added or dropped, unless the issuer needed no repair and is the same as the nationality, each
+    returned as one settled value. The warning changes no field, repair or blind spot.
 
 ## Other rules
 - A birth date is in the latest century that doesn't put it after today, so a holder who is 100 or

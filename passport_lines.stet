@@ -244,6 +244,7 @@ fn read_zone(zone: Zone, patterns: [Text], today: Today, guesses: Guesses) -> Do
   proof findings_can_be_shown(found, given)
   document = document_of(zone, found, patterns, fit, today)
   proof document_is_right(document, found, given)
+  proof issuer_is_changed_by_its_repairs(document, zone)
   proof if not patterns.is_empty() and document.is_checked(:number) {
     checked_number_matches(document, given)
   }
@@ -265,8 +266,9 @@ fn document_of(
   claim result.number_form == fit
   claim every finding in found { result.shows(finding, today) }
   claim are_repairs_of(result.repairs, found, zone.layout)
+  claim result.may_be_shifted == result.could_be_shifted()
 
-  Document {
+  var document = Document {
     layout: zone.layout,
     document_code: reading_of(found, :document_code, formats.document_code),
     issuing_state: reading_of(found, :issuing_state, states.parse),
@@ -288,6 +290,17 @@ fn document_of(
       found.flat_map(finding => finding.blind_spots(zone.layout, patterns, today))
     ),
   }
+
+  document.may_be_shifted = document.could_be_shifted()
+  document
+}
+
+// A miscount before the name moves the issuer too, and seldom leaves it the same as the
+// nationality, which is on the other line. On a card of three lines, the name has a line to itself.
+fn Document.could_be_shifted(self) -> Bool {
+  if @layout.line_count != 2 or @name_line == :as_scanned { return false }
+  issuer = @issuing_state.settled() else return true
+  @repairs.any(repair => repair.field == :issuing_state) or @nationality.settled() != issuer
 }
 
 fn repairs_of(found: [Finding], layout: Layout) -> List<Swap> {

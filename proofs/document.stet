@@ -204,6 +204,14 @@ proof fn name_is_right(document: Document, found: [Finding], scan: Scan, finding
   unfold document.has_right_name(finding.slot, scan.zone)
 }
 
+proof fn issuer_is_changed_by_its_repairs(document: Document, zone: Zone) {
+  require document.only_swaps_look_alikes(zone)
+  claim (document.corrected(zone)[2..5] != zone.chars[2..5])
+    == any repair in document.repairs { repair.field == :issuing_state }
+
+  unfold document.corrected(zone)
+}
+
 // A digit's look-alikes are all letters, so the composite digit has at most one candidate.
 proof fn digit_has_one_candidate(scan: Scan, slot: Slot, one: List<Char>, other: List<Char>) {
   require slot.is_in(scan.zone), slot.field == :composite_digit, scan.slots.has(slot)

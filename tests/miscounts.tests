@@ -106,6 +106,37 @@ test "a miscount elsewhere on the line isn't looked for" {
   expect moved.issuing_state == :unreadable("BRS") and moved.name_line == :lengthened(1)
 }
 
+// Whether the answer warns of a shift, which is the same with forms.
+fn is_shifted(start: Str, length: Size, nationality: Str) -> Bool {
+  scan = "{start.pad_end(length, '<')}\n{british.replace("GBR", nationality)}"
+  forms =
+    ["GBR", "USA", "D"].map(state => Form { letter: "P", issuer: state, pattern: "#########" })
+  is_warned = scanned(scan).may_be_shifted
+  expect read_document_with_forms(scan, today, 1, forms).may_be_shifted == is_warned
+  is_warned
+}
+
+test is_shifted {
+  "PAUSANDERSON<<JOHN", 43, "AUS" => true
+  "P<D<KLEIN<<HANS", 43, "D<<"    => true
+  "P<<GBRSMITH<<JOHN", 45, "GBR"  => true
+  "VNUSASMITH<<JOHN", 43, "GBR"   => true
+  "P<6BRSMITH<<JOHN", 43, "6BR"   => true
+  "P<GBRSMITH<<JOHN", 43, "GB?"   => true
+  "P<GB0SMITH<<JOHN", 43, "GB0"   => true
+  "P<GB?SMITH<<JOHN", 43, "GB?"   => true
+  "P<GBRSMITH<<JOHN", 43, "GBR"   => false
+  "P<GBRSMITH<<JOHN", 43, "6BR"   => false
+  "P<GBRSMITH<<JOHN", 44, "AUS"   => false
+  "P<GBROBERTS<<JOHN", 43, "GBR"  => false
+  "VAUSANDERSON<<JOHN", 43, "USA" => false
+}
+
+test "a card of three lines has no warning of a shift" {
+  card = scanned(short_card.replace("8UTO", "8GBR"))
+  expect card.name_line == :lengthened(3) and not card.may_be_shifted
+}
+
 test "a slip before a national's name is warned of, unless it leaves the issuer as it was" (
   seed: u64,
   guesses: Guesses,

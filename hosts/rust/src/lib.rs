@@ -160,6 +160,9 @@ fn row(document: &Document) -> ([String; 8], Vec<String>) {
         .iter()
         .filter(|swap| matches!(swap.field, Field::Name | Field::Number));
     notes.extend(in_cells.map(|swap| describe(swap, "could be")));
+    if document.may_be_shifted {
+        notes.push("name and issuer may be shifted".to_string());
+    }
     match document.name_line {
         NameLine::AsScanned => {}
         NameLine::Lengthened(count) => notes.push(format!("name line lengthened by {count}")),
