@@ -1,5 +1,5 @@
 //! Checks that the row of a visa or a card can't be taken for a passport's.
-use stet_passport_lines::TimeDate;
+use stet_passport_lines::{read_document, Layout, TimeDate};
 
 const TODAY: TimeDate = TimeDate {
     year: 2027,
@@ -55,4 +55,43 @@ fn a_card_has_a_note_before_every_other() {
         "1,SMITH,JOHN,GBR,1988-03-11,M,533401372,UTO,2031-06-02,\
          \"read as a card; name line lengthened by 3\""
     );
+}
+
+/// Doc 9303's specimen of each layout.
+const SPECIMENS: [&str; 5] = [
+    "I<UTOD231458907<<<<<<<<<<<<<<<\n7408122F1204159UTO<<<<<<<<<<<6\nERIKSSON<<ANNA<MARIA<<<<<<<<<<",
+    "I<UTOERIKSSON<<ANNA<MARIA<<<<<<<<<<<\nD231458907UTO7408122F1204159<<<<<<<6",
+    "P<UTOERIKSSON<<ANNA<MARIA<<<<<<<<<<<<<<<<<<<\nL898902C36UTO7408122F1204159ZE184226B<<<<<10",
+    "V<UTOERIKSSON<<ANNA<MARIA<<<<<<<<<<<<<<<<<<<\nL8988901C4XXX4009078F96121096ZE184226B<<<<<<",
+    "V<UTOERIKSSON<<ANNA<MARIA<<<<<<<<<<<\nL8988901C4XXX4009078F9612109<<<<<<<<",
+];
+
+/// What a scan's row has to say first. This names every layout, so a new one has to be decided.
+fn kind_note(scan: &str) -> Option<&str> {
+    match read_document(scan, &TODAY, 1).ok()?.layout {
+        Layout::Td3 => None,
+        Layout::Td1 | Layout::Td2 => Some("read as a card"),
+        Layout::MrvA | Layout::MrvB => Some("read as a visa"),
+    }
+}
+
+/// Each character is lost or misread in turn, which brings out the other notes, and refusals too.
+#[test]
+fn any_row_but_a_passports_starts_its_notes_with_its_kind() {
+    for specimen in SPECIMENS {
+        for at in 0..specimen.len() {
+            for misread in ["", "<", "<<", "K", "0", "O", "6", "?", "P", "V"] {
+                let scan = format!("{}{misread}{}", &specimen[..at], &specimen[at + 1..]);
+                for forms in ["", "P UTO #\nV UTO #\nI UTO #"] {
+                    let row = row(&scan, forms);
+                    let notes = row.split('"').nth(1).unwrap().split("; ");
+                    let kinds = notes
+                        .enumerate()
+                        .filter(|(_, note)| note.starts_with("read as"));
+                    let expected = kind_note(&scan).map(|note| (0, note));
+                    assert_eq!(Vec::from_iter(kinds), Vec::from_iter(expected), "{scan}");
+                }
+            }
+        }
+    }
 }
