@@ -64,6 +64,8 @@ The owner has decided these, and README.md gives the limit that each one sets:
   extra characters are dropped from its end, so long as they're all fillers, which a K isn't. These
   aren't repairs, and don't depend on forms or the limit on guesses.
 - Any other scan of the wrong lengths is refused, with its lengths as they were scanned.
+- A row's note "read as a visa" or "read as a card" goes by the layout, and not by the document code. So
+  a passport whose lines are cut to a card's length is read as a card.
 - Added or dropped fillers are the last note in a crew list's row, as in "name line lengthened by 2" or
   "name line shortened by 1".
 - A name is read with its fillers added or dropped, so an added one counts as a K's neighbour, and is in

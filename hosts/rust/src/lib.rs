@@ -2,7 +2,7 @@
 //! value, and the last column says what a person should compare with the image.
 use std::error::Error;
 use stet_passport_lines::{
-    check_forms, read_document_with_forms, stet, BirthDate, Document, Field, Form, FormFit,
+    check_forms, read_document_with_forms, stet, BirthDate, Document, Field, Form, FormFit, Layout,
     NameLine, NameReading, ReadDocumentWithFormsFailure as Failure, ReadingBirthDate, ReadingDate,
     ReadingListText, ReadingSex, ReadingText, RefusedForms, Sex, Swap, TimeDate,
 };
@@ -96,6 +96,11 @@ macro_rules! cell {
 
 fn row(document: &Document) -> ([String; 8], Vec<String>) {
     let mut notes = Vec::new();
+    match document.layout {
+        Layout::Td3 => {}
+        Layout::Td1 | Layout::Td2 => notes.push("read as a card".to_string()),
+        Layout::MrvA | Layout::MrvB => notes.push("read as a visa".to_string()),
+    }
     if document.number_form == FormFit::OutOfForm {
         notes.push("number fits none of its issuer's forms".to_string());
     }

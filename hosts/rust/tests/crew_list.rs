@@ -40,8 +40,9 @@ fn a_card_that_fails_its_composite_digit_has_a_note() {
     // The wrong date passes its own digit, and a guess at the optional data would hide it.
     assert_eq!(
         only_row(&CARD.replace("7408122F", "9008102F")),
-        "1,ERIKSSON,ANNA MARIA,UTO,,F,,UTO,,\"birth date is unconfirmed as 1990-08-10; \
-         number is unconfirmed as D23145890; expiry date is unconfirmed as 2032-04-15; \
+        "1,ERIKSSON,ANNA MARIA,UTO,,F,,UTO,,\"read as a card; \
+         birth date is unconfirmed as 1990-08-10; number is unconfirmed as D23145890; \
+         expiry date is unconfirmed as 2032-04-15; \
          a check digit fails, perhaps in the optional data\""
     );
 }
@@ -53,19 +54,20 @@ fn a_guess_at_the_optional_data_leaves_the_number_and_dates_out() {
                 SMITH<<JOHN<<<<<<<<<<<<<<<<<<<";
     assert_eq!(
         only_row(card),
-        "1,SMITH,JOHN,UTO,,M,,UTO,,\"birth date is unconfirmed as 2000-03-11; \
+        "1,SMITH,JOHN,UTO,,M,,UTO,,\"read as a card; birth date is unconfirmed as 2000-03-11; \
          number is unconfirmed as 533401372; expiry date is unconfirmed as 2031-06-02; \
          0 at 1:21 repaired to Q\""
     );
 }
 
 /// A check digit notices any one digit that's read as another. These have digits only in checked
-/// fields, and no note when they're clean.
+/// fields, and no note but their kind when they're clean.
 #[test]
 fn every_misread_digit_gets_a_note() {
     let larger_card = "I<UTOERIKSSON<<ANNA<MARIA<<<<<<<<<<<\nD231458907UTO7408122F12041591020<<<5";
-    for scan in [PASSPORT, CARD, larger_card] {
-        let has_note = |scan: &str| !only_row(scan).ends_with(",\"\"");
+    let card = "read as a card";
+    for (scan, kind) in [(PASSPORT, ""), (CARD, card), (larger_card, card)] {
+        let has_note = |scan: &str| !only_row(scan).ends_with(&format!(",\"{kind}\""));
         assert!(!has_note(scan), "{scan}");
         for (at, digit) in scan.match_indices(|char: char| char.is_ascii_digit()) {
             for other in ('0'..='9').filter(|other| !digit.starts_with(*other)) {
@@ -81,7 +83,8 @@ fn unknown_parts_of_a_birth_date_and_blind_spots_are_shown() {
     let visa = "V<UTOERIKSSON<<ANNA<MARIA<<<<<<<<<<<\n600000000 2 D<< 74<<<<1 < 1204159 <<<<<<<<";
     assert_eq!(
         only_row(visa),
-        "1,ERIKSSON,ANNA MARIA,D,1974-XX-XX,X,600000000,UTO,2012-04-15,\"6 at 2:1 could be G\""
+        "1,ERIKSSON,ANNA MARIA,D,1974-XX-XX,X,600000000,UTO,2012-04-15,\
+         \"read as a visa; 6 at 2:1 could be G\""
     );
 }
 
