@@ -33,3 +33,53 @@ fn a_byte_that_is_not_utf8_spoils_only_its_field() {
     let nameless = ",,GBR,1988-03-11,M,533401372,GBR,2031-06-02,\"name is unreadable\"";
     assert_eq!(rows(&scans.join(&b"\n\n"[..])), [SOUND, nameless, SOUND]);
 }
+
+/// Every byte that's not ASCII, and then cut-off characters, an overlong one and a surrogate.
+fn stray_bytes() -> Vec<Vec<u8>> {
+    let runs: [&[u8]; 6] = [
+        b"\xe9\xab",
+        b"\xef\xbb",
+        b"\xf0\x9f\x98",
+        b"\xab\xab\xab",
+        b"\xc0\x8a",
+        b"\xed\xa0\x80",
+    ];
+    let singles = (0x80..=0xff).map(|byte| vec![byte]);
+    singles.chain(runs.map(Vec::from)).collect()
+}
+
+#[test]
+fn stray_bytes_anywhere_count_as_characters_and_change_no_other_row() {
+    // Its mark and its space would spoil it if the whole input were taken for Latin-1.
+    let neighbor = format!("\u{feff}{PASSPORT}\u{a0}");
+    for stray in stray_bytes() {
+        let (mut scans, mut twins) = (Vec::new(), Vec::new());
+        for at in 0..=PASSPORT.len() {
+            let (before, after) = (
+                &PASSPORT[..at],
+                PASSPORT.get(at + stray.len()..).unwrap_or(""),
+            );
+            scans.push(Vec::from(&*neighbor));
+            scans.push([before.as_bytes(), &stray, after.as_bytes()].concat());
+            twins.push([before, &"«".repeat(stray.len()), after].concat());
+        }
+        let twin_rows = rows(twins.join("\n\n").as_bytes());
+        assert_eq!(twin_rows.len(), twins.len());
+        let expected = Vec::from_iter(twin_rows.iter().flat_map(|row| [SOUND, row]));
+        assert_eq!(rows(&scans.join(&b"\n\n"[..])), expected, "{stray:x?}");
+    }
+}
+
+#[test]
+fn a_scan_of_any_two_bytes_gets_one_row() {
+    let mut input = Vec::new();
+    for [first, second] in (0..=u16::MAX).map(u16::to_be_bytes) {
+        input.extend([b'P', first, second, b'<', b'\n', b'\n']);
+    }
+    input.extend(PASSPORT.bytes());
+
+    // Just one pair is two line breaks, and so makes two scans.
+    let rows = rows(&input);
+    assert_eq!(rows.len(), 256 * 256 + 2);
+    assert_eq!(rows.last().unwrap(), SOUND);
+}
