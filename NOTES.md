@@ -36,6 +36,7 @@ The owner has decided these, and README.md gives the limit that each one sets:
 14. The answer warns that the name and issuer may be shifted exactly when a scan of two lines had fillers
     added or dropped, unless the issuer needed no repair and is the same as the nationality, each
     returned as one settled value. The warning changes no field, repair or blind spot.
+15. Every scan in a crew list gets one row, in order, and its bytes change no other scan's row.
 
 ## Other rules
 - A birth date is in the latest century that doesn't put it after today, so a holder who is 100 or
@@ -90,5 +91,6 @@ The owner has decided these, and README.md gives the limit that each one sets:
   without forms, or else unreadable. Every other field is read as it is without forms.
 - Where forms apply, a blind spot in the number is listed only if the number would still fit one after
   that swap. If it's at a repaired character, it's a swap from the repair: G to 6, and then 6 to G.
+- Among the crew list's scans, each byte that isn't UTF-8 counts as one character, even in a run of them.
 - In the crew list's file of forms, any white space separates the parts, and a byte order mark at the
   start is dropped. A line without three parts is a bad form, and the file is checked even with no scans.

@@ -1,7 +1,7 @@
 //! Prints a crew list as CSV, from scans on standard input that are separated by blank lines.
 use std::error::Error;
 use std::fs;
-use std::io::{self, Write};
+use std::io::{self, Read, Write};
 use std::path::Path;
 use std::process::ExitCode;
 use stet_passport_lines::{Form, TimeDate};
@@ -40,9 +40,21 @@ fn load_forms(path: &Path) -> Result<Vec<Form>, Box<dyn Error>> {
 }
 
 fn print_list(today: &TimeDate, forms: &[Form]) -> Result<(), Box<dyn Error>> {
-    let input = io::read_to_string(io::stdin())?;
-    let list = crew_list::to_csv_with_forms(&input, today, forms)?;
+    let mut input = Vec::new();
+    io::stdin().read_to_end(&mut input)?;
+    let list = crew_list::to_csv_with_forms(&decode(&input), today, forms)?;
     Ok(io::stdout().write_all(list.as_bytes())?)
+}
+
+/// Each byte that isn't UTF-8 becomes a character that belongs in no field. `from_utf8_lossy` would
+/// make one character of some pairs, such as Latin-1's é«, and so move the rest of their line.
+fn decode(bytes: &[u8]) -> String {
+    let mut text = String::with_capacity(bytes.len());
+    for chunk in bytes.utf8_chunks() {
+        text += chunk.valid();
+        text.extend(chunk.invalid().iter().map(|_| char::REPLACEMENT_CHARACTER));
+    }
+    text
 }
 
 /// The library rejects a date that isn't in the calendar.
