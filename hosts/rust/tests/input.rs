@@ -83,3 +83,11 @@ fn a_scan_of_any_two_bytes_gets_one_row() {
     assert_eq!(rows.len(), 256 * 256 + 2);
     assert_eq!(rows.last().unwrap(), SOUND);
 }
+
+#[test]
+fn a_byte_order_mark_on_its_own_line_gets_no_row() {
+    let file = format!("\u{feff}\n\n{PASSPORT}\n");
+    assert_eq!(rows(file.as_bytes()), [SOUND]);
+    assert_eq!(rows(file.repeat(2).as_bytes()), [SOUND, SOUND]);
+    assert!(rows("\u{feff}".as_bytes()).is_empty());
+}
