@@ -91,3 +91,41 @@ fn a_byte_order_mark_on_its_own_line_gets_no_row() {
     assert_eq!(rows(file.repeat(2).as_bytes()), [SOUND, SOUND]);
     assert!(rows("\u{feff}".as_bytes()).is_empty());
 }
+
+/// Every line of up to three characters that show nothing.
+fn invisible_lines() -> Vec<String> {
+    let parts = ["", " ", "\t", "\r", "\u{a0}", "\u{3000}", "\u{feff}"];
+    let longer = |line: String| parts.map(|part| format!("{line}{part}"));
+    Vec::from_iter(
+        longer(String::new())
+            .into_iter()
+            .flat_map(longer)
+            .flat_map(longer),
+    )
+}
+
+#[test]
+fn a_line_that_shows_nothing_only_separates_scans_wherever_it_is() {
+    let (top, bottom) = PASSPORT.split_once('\n').unwrap();
+    let refusal = ",,,,,,,,\"expected 3 lines of 30 characters, or 2 of 36 or 44, \
+                   but their lengths are [44]\"";
+    for blank in invisible_lines() {
+        let lines = [
+            &blank, PASSPORT, &blank, top, &blank, bottom, "", &blank, "", PASSPORT, &blank,
+        ];
+        for ending in ["\n", "\r\n"] {
+            let input = lines.join(ending);
+            assert_eq!(
+                rows(input.as_bytes()),
+                [SOUND, refusal, refusal, SOUND],
+                "{input:?}"
+            );
+        }
+    }
+}
+
+#[test]
+fn a_line_that_shows_anything_is_a_scan() {
+    let input = b"\xef\xbb\xbf<\n\n \xab \n\n\xa0\n\n\xef\xbb\n\n\0";
+    assert_eq!(rows(input).len(), 5);
+}
