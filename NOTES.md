@@ -59,7 +59,8 @@ The owner has decided these, and README.md gives the limit that each one sets:
   or would rule out one of a long number's candidates.
 - If the composite digit passes only with such a guess, the number and both dates are unconfirmed. The
   optional data is repaired or ambiguous, and a look-alike in the composite digit is still repaired.
-- Spaces, blank lines and a byte order mark at the very start are dropped, and aren't listed as repairs.
+- The library drops a scan's spaces and blank lines, and a byte order mark at its very start. They aren't
+  listed as repairs.
 - The name's line is the first of two, or the last of three. The other lines have to be exactly right,
   and give its length. If it's up to 5 short, fillers are added at its end. If it's up to 5 long, the
   extra characters are dropped from its end, so long as they're all fillers, which a K isn't. These
@@ -91,6 +92,7 @@ The owner has decided these, and README.md gives the limit that each one sets:
   without forms, or else unreadable. Every other field is read as it is without forms.
 - Where forms apply, a blind spot in the number is listed only if the number would still fit one after
   that swap. If it's at a repaired character, it's a swap from the repair: G to 6, and then 6 to G.
+- Among the crew list's scans, a line that has only spaces and byte order marks is blank, however many.
 - Among the crew list's scans, each byte that isn't UTF-8 counts as one character, even in a run of them.
 - In the crew list's file of forms, any white space separates the parts, and a byte order mark at the
   start is dropped. A line without three parts is a bad form, and the file is checked even with no scans.

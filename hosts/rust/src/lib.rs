@@ -52,7 +52,7 @@ pub fn to_csv_with_forms(
 ) -> Result<String, Box<dyn Error>> {
     let lines: Vec<&str> = input.lines().collect();
     let scans = lines
-        .split(|line| line.trim().is_empty())
+        .split(|line| is_blank(line))
         .filter(|scan| !scan.is_empty());
     let mut csv = String::from(HEADER);
     for (index, scan) in scans.enumerate() {
@@ -73,6 +73,12 @@ pub fn to_csv_with_forms(
         );
     }
     Ok(csv)
+}
+
+/// Files that are joined end to end can leave a byte order mark on any line.
+fn is_blank(line: &str) -> bool {
+    line.chars()
+        .all(|char| char.is_whitespace() || char == '\u{feff}')
 }
 
 /// Each type of value has its own enum of readings, and they all have the same cases.
