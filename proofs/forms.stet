@@ -52,9 +52,6 @@ proof fn code_leaves_the_forms_alone(one: Document, other: Document, first: Scan
     one.comes_under(form, first.zone) == other.comes_under(form, second.zone)
   }
 
-  prove first.zone.chars[0] == second.zone.chars[0]
-  prove slots.format_of(first.zone, :number) == slots.format_of(second.zone, :number)
-
   if first.slots.first_where(each => each.field == :issuing_state) is some(slot) {
     if second.slots.first_where(each => each.field == :issuing_state) is some(twin) {
       slots.issuer_is_at_the_start(first.zone, slot)

@@ -187,7 +187,6 @@ pub proof fn issuer_is_at_the_start(zone: Zone, slot: Slot) {
   require slot.is_in(zone), slot.field == :issuing_state
   claim slot.positions == [2, 3, 4] and slot.scanned == zone.chars[2..5] and slot.format == :state
 
-  unfold slot.is_in(zone)
   prove slot.positions.has(2) and slot.positions.has(3) and slot.positions.has(4)
 }
 
