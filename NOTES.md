@@ -1,9 +1,9 @@
 # Notes
 
 ## Open questions
-- Should a name be marked as possibly cut short if its line is too short, and ends in a letter? It is
-  for now. It may be a full field that lost a character, and the added fillers would hide that, against
-  rule 5. The cost is a needless mark on a name that only lost all of its last 1 to 5 fillers.
+- Should a shift that turns the issuer into the holder's nationality be warned of? Under rule 14 it isn't.
+  So an American's `V<AUSANDERSON` that loses its filler is NDERSON, issued by USA, and its only notes are
+  the visa's and the miscount's.
 
 The owner has decided these, and README.md gives the limit that each one sets:
 - The caller allows 0, 1 or 2 guesses in each field, and a swap that a position's type forces is free.
@@ -15,6 +15,7 @@ The owner has decided these, and README.md gives the limit that each one sets:
 - A sound number from a series that the list of forms lacks can be repaired into a listed form.
 - A blind spot is one swap, even where two would make a number fit another form.
 - A miscount on the name's line is taken to be at its end, and isn't looked for elsewhere.
+- A name is marked as possibly cut short if its line is too short, and ends in a letter.
 
 ## Rules that must always hold
 1. A checked field is repaired only when exactly one allowed candidate passes its checks.
