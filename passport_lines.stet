@@ -65,7 +65,7 @@ pub data Document {
 // each field, and 1 suits most scans.
 export fn read_document(scan: Str, today: Today, max_guesses: Guesses) -> Document
     fails UnknownLayout {
-  // Any scan that has a layout is read. Zone.of claims which scans do, and rules 11 and 12.
+  // Any scan that has a layout is read. Zone.of claims which scans do, and rule 11.
   claim succeeds == (Zone.of(scan) succeeds)
   claim if succeeds { result == read_zone(Zone.of(scan), [], today, max_guesses) }
   claim never panics except ["deep recursion"]
@@ -166,7 +166,7 @@ pub proof fn order_of_forms_is_ignored(
   }
 }
 
-// Rule 13. Two zones that differ only in the code's second character come under the same forms,
+// Rule 12. Two zones that differ only in the code's second character come under the same forms,
 // which are picked after a reading without any.
 pub proof fn second_character_is_ignored(one: Zone, other: Zone, today: Today, guesses: Guesses) {
   spec first = read_zone(one, [], today, guesses)
@@ -230,7 +230,7 @@ fn read_zone(zone: Zone, patterns: [Text], today: Today, guesses: Guesses) -> Do
     if slot.field == :name { result.has_right_name(slot, zone) }
   }
 
-  // Rule 14. None of the claims above depends on this warning.
+  // Rule 13. None of the claims above depends on this warning.
   claim result.may_be_shifted
     == (zone.layout != :td1
       and zone.name_line != :as_scanned

@@ -204,7 +204,7 @@ proof fn name_is_right(document: Document, found: [Finding], scan: Scan, finding
   unfold document.has_right_name(finding.slot, scan.zone)
 }
 
-// The code goes by the list of repairs, and rule 14's claim by the characters.
+// The code goes by the list of repairs, and rule 13's claim by the characters.
 proof fn issuer_is_changed_by_its_repairs(document: Document, zone: Zone) {
   require document.only_swaps_look_alikes(zone)
   claim (document.corrected(zone)[2..5] != zone.chars[2..5])

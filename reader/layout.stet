@@ -42,12 +42,11 @@ pub fn Zone.of(scan: Str) -> Zone fails UnknownLayout {
   claim succeeds == can_be_read(lines)
   claim if fails UnknownLayout(refusal) { refusal.line_lengths == lines.map(line => line.size) }
 
-  // Rule 11.
+  // Rule 11. Lines of the right length get no fillers, and any others only those that are reported.
   claim if lines.map(line => line.size) is [30, 30, 30] | [36, 36] | [44, 44] {
     succeeds and result.name_line == :as_scanned
   }
 
-  // Rule 12.
   claim if succeeds { result.is_made_from(lines) }
 
   var chars = List<Char>(), line_lengths = List<Size>()
