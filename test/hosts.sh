@@ -5,4 +5,4 @@ set -eu
 stet build --lib rust passport_lines.stet -o dist/rust
 cd hosts/rust
 cargo test --offline --quiet
-cargo run --offline --quiet -- 2027-01-08 < crew.txt | diff crew.csv -
+cargo run --offline --quiet -- 2027-01-09 < crew.txt | diff crew.csv -

@@ -1,62 +1,46 @@
 //! Runs the built crew list with a file of forms.
-use std::fs::{self, File};
-use std::path::{Path, PathBuf};
-use std::process::{Command, Output};
+mod common;
 
-const CREW: &str = include_str!("../crew.txt");
+use common::{complaint, list, run, two_lines, CREW, CREW_LIST, PASSPORT_START, TODAY};
+use std::fs;
 
-/// Tests run at the same time, so each has its own files.
-fn file(name: &str, contents: &[u8]) -> PathBuf {
-    let path = Path::new(env!("CARGO_TARGET_TMPDIR")).join(name);
+/// Returns the file's path. Tests run at the same time, so each has its own files.
+fn file(name: &str, contents: &[u8]) -> String {
+    let path = format!("{}/{name}", env!("CARGO_TARGET_TMPDIR"));
     fs::write(&path, contents).unwrap();
     path
 }
 
-fn run(forms: &Path, scans: &str) -> Output {
-    let scans_path = forms.with_extension("scans");
-    fs::write(&scans_path, scans).unwrap();
-    Command::new(env!("CARGO_BIN_EXE_crew_list"))
-        .arg("2027-01-08")
-        .arg(forms)
-        .stdin(File::open(scans_path).unwrap())
-        .output()
-        .unwrap()
-}
-
-fn list(forms: &Path, scans: &str) -> String {
-    let output = run(forms, scans);
-    assert_eq!(output.status.code(), Some(0));
-    String::from_utf8(output.stdout).unwrap()
+fn list_with(forms: &str, scans: &str) -> String {
+    list(run(&[&TODAY.to_string(), forms], scans.as_bytes()))
 }
 
 /// Returns what follows the file's name. It has to be the same with no scans.
-fn refusal(forms: &Path) -> String {
-    let output = run(forms, CREW);
-    assert_eq!(output, run(forms, ""));
-    assert_eq!((output.status.code(), output.stdout), (Some(2), vec![]));
-    let message = String::from_utf8(output.stderr).unwrap();
-    let start = format!("crew_list: {}: ", forms.display());
+fn refusal(forms: &str) -> String {
+    let arguments = [&TODAY.to_string(), forms];
+    let output = run(&arguments, CREW.as_bytes());
+    assert_eq!(output, run(&arguments, b""));
+    let message = complaint(output, 2);
+    let start = format!("crew_list: {forms}: ");
     message.strip_prefix(&start).unwrap().trim_end().to_string()
 }
 
-fn british(name: &str, number: &str, composite_digit: char) -> String {
-    format!("P<GBR{name:<<39}\n{number}GBR8803115M3106028<<<<<<<<<<<<<<0{composite_digit}\n\n")
-}
-
 #[test]
-fn only_a_number_that_is_out_of_form_has_the_note_and_it_comes_first() {
+fn only_a_number_that_is_out_of_form_has_the_note_ahead_of_the_notes_on_fields() {
     let forms = file(
         "british",
         b"\xef\xbb\xbfP USA @########\r\n \r\n P  GBR\t######### \r\n",
     );
+    let in_form = "5364013723GBR8803115M3106028<<<<<<<<<<<<<<08";
+    let out_of_form = "AB12345671GBR8803115M3106028<<<<<<<<<<<<<<02";
     let scans = [
-        british("SMITH<<JOHN", "5364013723", '8'),
-        british("SMITH<<JOHN", "53G4013723", '8'),
-        british("SMITH<<JOHN", "AB12345671", '2'),
-        british("SM3TH<<JOHN", "AB12345671", '2'),
+        two_lines(PASSPORT_START, 44, in_form),
+        two_lines(PASSPORT_START, 44, &in_form.replace("536", "53G")),
+        two_lines(PASSPORT_START, 44, out_of_form),
+        two_lines("P<GBRSM3TH<<JOHN", 44, out_of_form),
     ];
     assert_eq!(
-        Vec::from_iter(list(&forms, &scans.concat()).lines().skip(1)),
+        Vec::from_iter(list_with(&forms, &scans.join("\n\n")).lines().skip(1)),
         [
             "1,SMITH,JOHN,GBR,1988-03-11,M,536401372,GBR,2031-06-02,\"\"",
             "2,SMITH,JOHN,GBR,1988-03-11,M,536401372,GBR,2031-06-02,\"G at 2:3 repaired to 6\"",
@@ -70,7 +54,7 @@ fn only_a_number_that_is_out_of_form_has_the_note_and_it_comes_first() {
 
 #[test]
 fn an_empty_file_gives_the_same_list_as_no_file() {
-    assert_eq!(list(&file("empty", b""), CREW), include_str!("../crew.csv"));
+    assert_eq!(list_with(&file("empty", b""), CREW), CREW_LIST);
 }
 
 #[test]
@@ -95,7 +79,7 @@ fn the_first_bad_line_is_named() {
 #[test]
 fn a_file_may_have_a_thousand_forms() {
     let forms = |count| file("long", "P GBR ###\n\n".repeat(count).as_bytes());
-    assert_eq!(list(&forms(1000), CREW), include_str!("../crew.csv"));
+    assert_eq!(list_with(&forms(1000), CREW), CREW_LIST);
     assert_eq!(
         refusal(&forms(1001)),
         "expected at most 1000 forms, but there are 1001"

@@ -1,12 +1,9 @@
+//! Gives the library its hardest work, and calls it from several threads.
+mod common;
+
+use common::TODAY;
 use stet_passport_lines::{
     read_document, read_document_with_forms, stet, Form, FormFit, ReadingListText, ReadingText,
-    TimeDate,
-};
-
-const TODAY: TimeDate = TimeDate {
-    year: 2027,
-    month: 1,
-    day: 8,
 };
 
 /// Each zero has three look-alikes, and both the number's digit and the composite one fail.
