@@ -1,7 +1,10 @@
 //! Checks the cells and the notes of a crew list's rows.
 mod common;
 
-use common::{row, specimens, two_lines, CREW, CREW_LIST, PASSPORT_DATA, PASSPORT_START, TODAY};
+use common::{
+    row, row_with_forms, specimens, two_lines, CREW, CREW_LIST, PASSPORT_DATA, PASSPORT_START,
+    TODAY,
+};
 
 const CARD_WITH_OPTIONAL_DATA: &str = "I<UTOD231458907<<<<<<<<<<<<<<<\n\
                                        7408122F3204153UTO740812002158\n\
@@ -78,6 +81,68 @@ fn unknown_parts_of_a_birth_date_and_blind_spots_are_shown() {
         row(visa),
         "1,ERIKSSON,ANNA MARIA,D,1974-XX-XX,X,600000000,UTO,2012-04-15,\
          \"read as a visa; 6 at 2:1 could be G\""
+    );
+}
+
+#[test]
+fn an_unknown_year_of_birth_is_shown_without_a_note() {
+    for (data, born) in [
+        ("5334013720GBR<<03115M3106028<<<<<<<<<<<<<<02", "XXXX-03-11"),
+        ("5334013720GBR<<<<<<0M3106028<<<<<<<<<<<<<<00", "XXXX-XX-XX"),
+    ] {
+        assert_eq!(
+            row(&two_lines(PASSPORT_START, 44, data)),
+            format!("1,SMITH,JOHN,GBR,{born},M,533401372,GBR,2031-06-02,\"\"")
+        );
+    }
+}
+
+#[test]
+fn a_filler_inside_a_number_is_kept_and_fits_no_form() {
+    let card = "I<UTOAB12<34571<<<<<<<<<<<<<<<\n\
+                8803115M3106028UTO<<<<<<<<<<<2\n\
+                SMITH<<JOHN<<<<<<<<<<<<<<<<<<<";
+    assert_eq!(
+        row(card),
+        "1,SMITH,JOHN,UTO,1988-03-11,M,AB12<3457,UTO,2031-06-02,\"read as a card\""
+    );
+    assert_eq!(
+        row_with_forms(card, "I UTO ?????????"),
+        "1,SMITH,JOHN,UTO,1988-03-11,M,,UTO,2031-06-02,\"read as a card; \
+         number fits none of its issuer's forms; number is unconfirmed as AB12<3457\""
+    );
+}
+
+#[test]
+fn a_larger_card_with_a_long_number_comes_under_no_form() {
+    let data = "D23145890<GBR8803115M31060287349<<<6";
+    assert_eq!(
+        row_with_forms(&two_lines("I<UTOSMITH<<JOHN", 38, data), "I UTO #########"),
+        "1,SMITH,JOHN,GBR,1988-03-11,M,D23145890734,UTO,2031-06-02,\
+         \"read as a card; name and issuer may be shifted; name line shortened by 2\""
+    );
+}
+
+#[test]
+fn the_notes_on_empty_cells_are_in_the_order_of_the_columns() {
+    let data = "5334013720GB?8803115N3106028<<<<<<<<<<<<<<04";
+    assert_eq!(
+        row(&two_lines("P<GB0SMITH<<JOHN", 44, data)),
+        "1,SMITH,JOHN,,1988-03-11,,533401372,,2031-06-02,\
+         \"nationality is unreadable; sex is unreadable; issuer could be GBO or GBD\""
+    );
+}
+
+#[test]
+fn each_kind_of_note_has_its_place() {
+    let data = "5334013720GB08803115M36O1017<<<<<<<<";
+    assert_eq!(
+        row_with_forms(&two_lines("VNU5ASM1TH<KJOHN", 34, data), "V USA ########"),
+        "1,SMITH KJOHN,,,1988-03-11,M,,USA,2036-01-01,\"read as a visa; \
+         number fits none of its issuer's forms; \
+         nationality could be GBO or GBD; number is unconfirmed as 533401372; \
+         5 at 1:4 repaired to S; 1 at 1:8 repaired to I; O at 2:24 repaired to 0; \
+         K at 1:12 could be <; name and issuer may be shifted; name line lengthened by 2\""
     );
 }
 
