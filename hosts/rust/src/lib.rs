@@ -39,12 +39,8 @@ fn form(line: &str) -> Form {
     }
 }
 
-/// Makes a row for each scan in the input. Scans are separated by blank lines.
-pub fn to_csv(input: &str, today: &TimeDate) -> Result<String, Box<dyn Error>> {
-    to_csv_with_forms(input, today, &[])
-}
-
-/// The same, with each number read by its issuer's forms.
+/// Makes a row for each scan in the input, with each number read by its issuer's forms, if any are
+/// listed. Scans are separated by blank lines.
 pub fn to_csv_with_forms(
     input: &str,
     today: &TimeDate,
@@ -81,105 +77,140 @@ fn is_blank(line: &str) -> bool {
         .all(|char| char.is_whitespace() || char == '\u{feff}')
 }
 
+fn row(document: &Document) -> ([String; 8], Vec<String>) {
+    let cells = cells(document);
+    let notes = notes(document, &cells);
+    (cells.map(|cell| cell.text), notes)
+}
+
+/// A cell's text, and any note on its value.
+#[derive(Default)]
+struct Cell {
+    text: String,
+    note: Option<String>,
+}
+
+impl Cell {
+    fn filled(text: String) -> Cell {
+        Cell { text, note: None }
+    }
+
+    fn empty(note: String) -> Cell {
+        Cell {
+            text: String::new(),
+            note: Some(note),
+        }
+    }
+}
+
 /// Each type of value has its own enum of readings, and they all have the same cases.
 macro_rules! cell {
-    ($notes:ident, $label:literal, $Reading:ident, $reading:expr, $show:expr) => {{
+    ($label:literal, $Reading:ident, $reading:expr, $show:expr) => {{
         let list = |values: &[_]| values.iter().map($show).collect::<Vec<_>>().join(" or ");
-        let settled = match &$reading {
+        match &$reading {
             $Reading::Verified(value) | $Reading::Repaired(value) | $Reading::Unchecked(value) => {
-                Ok($show(value))
+                Cell::filled($show(value))
             }
-            $Reading::Ambiguous(values) => Err(format!("could be {}", list(values))),
-            $Reading::Unconfirmed(values) => Err(format!("is unconfirmed as {}", list(values))),
-            $Reading::Unreadable(_) => Err("is unreadable".to_string()),
-        };
-        settled.unwrap_or_else(|doubt| {
-            $notes.push(format!("{} {doubt}", $label));
-            String::new()
-        })
+            $Reading::Ambiguous(values) => {
+                Cell::empty(format!("{} could be {}", $label, list(values)))
+            }
+            $Reading::Unconfirmed(values) => {
+                Cell::empty(format!("{} is unconfirmed as {}", $label, list(values)))
+            }
+            $Reading::Unreadable(_) => Cell::empty(format!("{} is unreadable", $label)),
+        }
     }};
 }
 
-fn row(document: &Document) -> ([String; 8], Vec<String>) {
-    let mut notes = Vec::new();
-    match document.layout {
-        Layout::Td3 => {}
-        Layout::Td1 | Layout::Td2 => notes.push("read as a card".to_string()),
-        Layout::MrvA | Layout::MrvB => notes.push("read as a visa".to_string()),
-    }
-    if document.number_form == FormFit::OutOfForm {
-        notes.push("number fits none of its issuer's forms".to_string());
-    }
-    let (surname, given_names) = match &document.name {
-        NameReading::Unchecked(name) => {
-            if name.may_be_cut_short {
-                notes.push("name may be cut short".to_string());
-            }
-            (name.surname.clone(), name.given_names.clone())
-        }
-        NameReading::Unreadable(_) => {
-            notes.push("name is unreadable".to_string());
-            Default::default()
-        }
-    };
-    let cells = [
+/// The cells between the scan's number and the notes, in the header's order.
+#[rustfmt::skip]
+fn cells(document: &Document) -> [Cell; 8] {
+    let (surname, given_names) = name_cells(&document.name);
+    [
         surname,
         given_names,
-        cell!(
-            notes,
-            "nationality",
-            ReadingText,
-            document.nationality,
-            String::clone
-        ),
-        cell!(
-            notes,
-            "birth date",
-            ReadingBirthDate,
-            document.birth_date,
-            birth_date
-        ),
-        cell!(notes, "sex", ReadingSex, document.sex, sex),
-        cell!(notes, "number", ReadingText, document.number, String::clone),
-        cell!(
-            notes,
-            "issuer",
-            ReadingText,
-            document.issuing_state,
-            String::clone
-        ),
-        cell!(
-            notes,
-            "expiry date",
-            ReadingDate,
-            document.expiry_date,
-            TimeDate::to_string
-        ),
-    ];
-    // The optional data has no cell, but a doubt about it may be why other cells are empty.
-    if let ReadingListText::Ambiguous(_) = document.optional_data {
-        notes.push("a check digit fails, perhaps in the optional data".to_string());
+        cell!("nationality", ReadingText, document.nationality, String::clone),
+        cell!("birth date", ReadingBirthDate, document.birth_date, birth_date),
+        cell!("sex", ReadingSex, document.sex, sex),
+        cell!("number", ReadingText, document.number, String::clone),
+        cell!("issuer", ReadingText, document.issuing_state, String::clone),
+        cell!("expiry date", ReadingDate, document.expiry_date, TimeDate::to_string),
+    ]
+}
+
+/// The surname's cell has the note for the whole name.
+fn name_cells(reading: &NameReading) -> (Cell, Cell) {
+    let NameReading::Unchecked(name) = reading else {
+        return (Cell::empty("name is unreadable".into()), Cell::default());
+    };
+    let surname = Cell {
+        text: name.surname.clone(),
+        note: note_if(name.may_be_cut_short, "name may be cut short"),
+    };
+    (surname, Cell::filled(name.given_names.clone()))
+}
+
+/// A row's notes, in the order in which they're printed.
+fn notes(document: &Document, cells: &[Cell]) -> Vec<String> {
+    let mut notes = Vec::new();
+    notes.extend(kind_note(document.layout));
+    notes.extend(form_note(document.number_form));
+    notes.extend(cells.iter().filter_map(|cell| cell.note.clone()));
+    notes.extend(optional_data_note(&document.optional_data));
+    notes.extend(document.repairs.iter().map(repair_note));
+    notes.extend(document.blind_spots.iter().filter_map(blind_spot_note));
+    notes.extend(shift_note(document.may_be_shifted));
+    notes.extend(miscount_note(&document.name_line));
+    notes
+}
+
+fn kind_note(layout: Layout) -> Option<String> {
+    match layout {
+        Layout::Td3 => None,
+        Layout::Td1 | Layout::Td2 => Some("read as a card".into()),
+        Layout::MrvA | Layout::MrvB => Some("read as a visa".into()),
     }
-    notes.extend(
-        document
-            .repairs
-            .iter()
-            .map(|swap| describe(swap, "repaired to")),
-    );
-    let in_cells = document
-        .blind_spots
-        .iter()
-        .filter(|swap| matches!(swap.field, Field::Name | Field::Number));
-    notes.extend(in_cells.map(|swap| describe(swap, "could be")));
-    if document.may_be_shifted {
-        notes.push("name and issuer may be shifted".to_string());
+}
+
+fn form_note(fit: FormFit) -> Option<String> {
+    note_if(
+        fit == FormFit::OutOfForm,
+        "number fits none of its issuer's forms",
+    )
+}
+
+/// The optional data has no cell, but a doubt about it may be why other cells are empty.
+fn optional_data_note(reading: &ReadingListText) -> Option<String> {
+    let is_ambiguous = matches!(reading, ReadingListText::Ambiguous(_));
+    note_if(
+        is_ambiguous,
+        "a check digit fails, perhaps in the optional data",
+    )
+}
+
+fn repair_note(repair: &Swap) -> String {
+    describe(repair, "repaired to")
+}
+
+/// Only a blind spot that could change a cell gets a note.
+fn blind_spot_note(spot: &Swap) -> Option<String> {
+    matches!(spot.field, Field::Name | Field::Number).then(|| describe(spot, "could be"))
+}
+
+fn shift_note(may_be_shifted: bool) -> Option<String> {
+    note_if(may_be_shifted, "name and issuer may be shifted")
+}
+
+fn miscount_note(name_line: &NameLine) -> Option<String> {
+    match name_line {
+        NameLine::AsScanned => None,
+        NameLine::Lengthened(count) => Some(format!("name line lengthened by {count}")),
+        NameLine::Shortened(count) => Some(format!("name line shortened by {count}")),
     }
-    match document.name_line {
-        NameLine::AsScanned => {}
-        NameLine::Lengthened(count) => notes.push(format!("name line lengthened by {count}")),
-        NameLine::Shortened(count) => notes.push(format!("name line shortened by {count}")),
-    }
-    (cells, notes)
+}
+
+fn note_if(applies: bool, note: &str) -> Option<String> {
+    applies.then(|| note.to_string())
 }
 
 fn describe(swap: &Swap, verb: &str) -> String {
