@@ -9,7 +9,7 @@ import ./reader/candidates { Guesses }
 import ./reader/check_digit
 import ./reader/composite
 import ./reader/dates { BirthDate, Today }
-import ./reader/findings { Finding, Swap }
+import ./reader/findings { Finding }
 import ./reader/formats { Sex }
 import ./reader/forms { Form, FormFit, RefusedForms }
 import ./reader/layout { Layout, NameLine, UnknownLayout, Zone }
@@ -18,6 +18,7 @@ import ./reader/readings { Reading }
 import ./reader/rules { Scan }
 import ./reader/slots { Field, Slot }
 import ./reader/states
+import ./reader/swaps { Swap, are_repairs_of }
 
 // A name has no check digit, so there's no way to report one as verified.
 pub type NameReading =
@@ -285,10 +286,8 @@ fn document_of(
       :optional_data,
       chars => formats.optional_data(zone.layout, chars),
     ),
-    repairs: repairs_of(found, zone.layout),
-    blind_spots: in_reading_order(
-      found.flat_map(finding => finding.blind_spots(zone.layout, patterns, today))
-    ),
+    repairs: swaps.repairs_of(found, zone.layout),
+    blind_spots: swaps.blind_spots_of(found, zone.layout, patterns, today),
   }
 
   document.may_be_shifted = document.could_be_shifted()
@@ -301,18 +300,6 @@ fn Document.could_be_shifted(self) -> Bool {
   if @layout.line_count != 2 or @name_line == :as_scanned { return false }
   issuer = @issuing_state.settled() else return true
   @repairs.any(repair => repair.field == :issuing_state) or @nationality.settled() != issuer
-}
-
-fn repairs_of(found: [Finding], layout: Layout) -> List<Swap> {
-  claim are_repairs_of(result, found, layout)
-
-  in_reading_order(found.flat_map(finding => finding.repairs(layout)))
-}
-
-fn in_reading_order(swaps: [Swap]) -> List<Swap> {
-  claim every each: Swap { result.has(each) == swaps.has(each) }
-
-  swaps.sorted_by(each => (each.line, each.column))
 }
 
 fn name_of(found: [Finding], name_line: NameLine) -> NameReading {

@@ -52,8 +52,10 @@ test "text with no known layout is refused" {
 }
 
 // Each repair as "field line:column scanned>replacement".
-fn described(swaps: [Swap]) -> List<Text> {
-  swaps.map(each => "{each.field.name} {each.line}:{each.column} {each.scanned}>{each.replacement}")
+fn described(listed: [Swap]) -> List<Text> {
+  listed.map(
+    each => "{each.field.name} {each.line}:{each.column} {each.scanned}>{each.replacement}"
+  )
 }
 
 test "letters in a date are repaired by their type, without a guess" {

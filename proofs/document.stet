@@ -12,20 +12,6 @@ spec fn Document.shows(self, finding: Finding, today: Today) -> Bool {
   }
 }
 
-spec fn are_repairs_of(repairs: [Swap], found: [Finding], layout: Layout) -> Bool {
-  (every repair in repairs {
-    any finding in found { finding.has_repair(layout, repair) }
-  }) and every finding in found { lists_changes(repairs, finding, layout) }
-}
-
-spec fn lists_changes(repairs: [Swap], finding: Finding, layout: Layout) -> Bool {
-  every index, at in finding.slot.positions {
-    if finding.chars()[index] != finding.slot.scanned[index] {
-      any repair in repairs { repair.position(layout) == at }
-    }
-  }
-}
-
 spec fn are_right(found: [Finding], scan: Scan) -> Bool {
   found.all_distinct(finding => finding.slot.field)
     and every finding in found { finding.slot.is_in(scan.zone) and finding.is_right(scan) }
@@ -101,7 +87,7 @@ proof fn repair_is_its_fields(
 ) {
   require are_right(found, scan), found.has(finding), found.has(other)
   require 0 <= index < finding.slot.positions.size
-  require other.has_repair(scan.zone.layout, repair)
+  require repair.is_repair_of(other, scan.zone.layout)
   require repair.position(scan.zone.layout) == finding.slot.positions[index]
   claim repair.replacement == finding.chars()[index]
 }
@@ -121,7 +107,7 @@ proof fn corrected_has_the_finding(
     document.corrected(scan.zone)[at] == finding.chars()[index]
   } by {
     if document.repairs.first_where(each => each.position(layout) == at) is some(repair) {
-      if found.first_where(each => each.has_repair(layout, repair)) is some(other) {
+      if found.first_where(each => repair.is_repair_of(each, layout)) is some(other) {
         repair_is_its_fields(found, scan, finding, index, other, repair)
       }
     }
@@ -138,7 +124,7 @@ proof fn repairs_are_look_alikes(document: Document, found: [Finding], scan: Sca
     is_look_alike_swap(repair, zone)
       and document.corrected(zone).get(repair.position(layout)) == repair.replacement
   } by {
-    if found.first_where(each => each.has_repair(layout, repair)) is some(finding) {
+    if found.first_where(each => repair.is_repair_of(each, layout)) is some(finding) {
       finding_has_only_look_alikes(scan, finding)
       corrected_has_the_finding(document, found, scan, finding)
       unfold finding.slot.is_in(zone)

@@ -3,7 +3,6 @@
 part proofs/findings
 
 import ./candidates { Guesses }
-import ./check_digit
 import ./composite { Search }
 import ./dates { Today }
 import ./formats
@@ -16,10 +15,6 @@ import ./slots { Field, Slot }
 
 pub data Finding { slot: Slot, reading: Reading<List<Char>> }
   where if reading.settled() is some(chars) { chars.size == slot.scanned.size } else { true }
-
-// One character, and what it's read as instead. Lines and columns count from 1, and leave out
-// spaces and blank lines.
-pub data Swap { field: Field, line: Size, column: Size, scanned: Char, replacement: Char }
 
 // Whether check digits have confirmed a field's candidates.
 type Check = no_digit | passed | unconfirmed
@@ -133,98 +128,11 @@ pub spec fn Finding.is_right(self, scan: Scan) -> Bool {
   }
 }
 
-// Lists the characters in which the reading differs from the scan.
-pub fn Finding.repairs(self, layout: Layout) -> List<Swap> {
-  claim if @reading.settled() is some(chars) {
-    result.size == range_list(0, chars.size).count(index => chars[index] != @slot.scanned[index])
-      and every index in 0..chars.size {
-        if chars[index] != @slot.scanned[index] {
-          result.has(swap_at(layout, @slot, index, chars[index]))
-        }
-      }
-  } else {
-    result.is_empty()
-  }
-
-  claim every repair in result { @has_repair(layout, repair) }
-  claim every index in 0..@slot.scanned.size {
-    if @chars()[index] != @slot.scanned[index] {
-      any repair in result { repair.position(layout) == @slot.positions[index] }
-    }
-  }
-
-  chars = @reading.settled() else return []
-  var repairs = List<Swap>()
-  for index, char in chars {
-    if char != @slot.scanned[index] { repairs.push(swap_at(layout, @slot, index, char)) }
-  }
-
-  repairs
-}
-
 // The field's characters after any repairs.
 pub spec fn Finding.chars(self) -> [Char] {
   claim result.size == @slot.scanned.size
 
   if @reading.settled() is some(chars) { chars } else { @slot.scanned }
-}
-
-// Whether the swap describes one of the characters in which the reading differs from the scan.
-pub spec fn Finding.has_repair(self, layout: Layout, repair: Swap) -> Bool {
-  repair.field == @slot.field
-    and 1 <= repair.column <= layout.width
-    and repair.replacement != repair.scanned
-    and any index, at in @slot.positions {
-      at == repair.position(layout)
-        and repair.scanned == @slot.scanned[index]
-        and repair.replacement == @chars()[index]
-    }
-}
-
-pub spec fn Swap.position(self, layout: Layout) -> Int { (@line - 1) * layout.width + @column - 1 }
-
-// Lists the swaps that a checked field would pass just as well with. G and 6 count the same in
-// every check digit, and so do K and the filler. A name's are the Ks that could hide given names.
-pub fn Finding.blind_spots(self, layout: Layout, patterns: [Text], today: Today) -> List<Swap> {
-  if @slot.field == :name {
-    name = @reading.settled() else return []
-    return names.doubtful_ks(name).map(index => swap_at(layout, @slot, index, '<'))
-  }
-
-  :verified(chars) | :repaired(chars) = @reading else return []
-  has_forms = @slot.field == :number and not patterns.is_empty()
-  var spots = List<Swap>()
-  for index, char in chars {
-    for other in candidates.look_alikes(char) {
-      if check_digit.value_of(other) % 10 != check_digit.value_of(char) % 10 { continue }
-      var twin = copy chars
-      twin[index] = other
-      if formats.could_end_at(@slot.format, chars, index) { twin.truncate(index) }
-      if has_forms and not forms.fits_any(patterns, twin) { continue }
-      if formats.passes(@slot.format, twin, today) {
-        // A form may have repaired this character, and the swap is then from its repair.
-        spots.push(Swap { ..swap_at(layout, @slot, index, other), scanned: char })
-      }
-    }
-  }
-
-  spots
-}
-
-fn swap_at(layout: Layout, slot: Slot, index: Size, replacement: Char) -> Swap {
-  require index < slot.positions.size
-  claim result.position(layout) == slot.positions[index] and 1 <= result.column <= layout.width
-  claim result.field == slot.field and result.scanned == slot.scanned[index]
-  claim result.replacement == replacement
-
-  at = slot.positions[index]
-  Swap {
-    field: slot.field,
-    line: at / layout.width + 1,
-    column: at % layout.width + 1,
-    scanned: slot.scanned[index],
-    replacement,
-  }
 }
 
 // Searches by a field's own checks. A scan that passes them isn't second-guessed.

@@ -4,9 +4,9 @@ import time { Date }
 import ../passport_lines { Document, read_document, read_document_with_forms }
 import ../reader/candidates { Guesses }
 import ../reader/dates { BirthDate }
-import ../reader/findings { Swap }
 import ../reader/forms { BadForm, Form }
 import ../reader/layout { UnknownLayout }
+import ../reader/swaps { Swap }
 import ./issuer { today }
 
 fn form(line: Str) -> Form {

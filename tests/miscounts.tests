@@ -5,10 +5,10 @@ import time { Date }
 import ../passport_lines { Document, read_document, read_document_with_forms }
 import ../reader/candidates { Guesses }
 import ../reader/dates { BirthDate }
-import ../reader/findings { Swap }
 import ../reader/forms { Form }
 import ../reader/layout { UnknownLayout }
 import ../reader/names { Name }
+import ../reader/swaps { Swap }
 import ./issuer { today }
 
 const british = "5364013723GBR8803115M3106028<<<<<<<<<<<<<<08"

@@ -5,12 +5,12 @@ import random { Rng }
 import time { Date }
 import ../passport_lines { Document, read_document, read_document_with_forms }
 import ../reader/candidates { Guesses }
-import ../reader/findings { Swap }
 import ../reader/forms { Form, FormFit }
 import ../reader/layout { NameLine, UnknownLayout }
 import ../reader/readings { Reading }
 import ../reader/slots { Field }
 import ../reader/states
+import ../reader/swaps { Swap }
 import ./issuer { Issued, alphabet, check_digit, letter_for, text_at, today, yymmdd }
 
 const digits = "0123456789"
