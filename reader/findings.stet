@@ -207,60 +207,30 @@ fn confirm(
   spec scan = Scan { zone, slots: searches.map(search => search.slot), patterns, today, guesses }
 
   proved require scan.has_all_fields() and are_searched(scan, searches, false)
-  claim if result is some(passed) {
-    passed.kept.size == searches.size
-      and passed.needs_guess == not scan.passes_without_guess()
-      and every index, search in passed.kept {
-        search.slot == searches[index].slot
-          and (is_confirmed(scan, search)
-            or not scan.may_confirm(search.slot)
-            or scan.is_out_of_form(search.slot))
-      }
+  claim if result is some(confirmed) {
+    are_confirmed(scan, confirmed.kept) and confirmed.needs_guess == not scan.passes_without_guess()
   } else {
     every slot in scan.slots {
       if composite.covers(zone.layout, slot.field) { scan.accepts_nothing(slot) }
     }
   }
 
-  proof searches_are_complete(scan, searches, false)
-  proof combinations_agree(scan, searches, false)
+  proof searches_can_be_narrowed(scan, searches, false)
   as_scanned = composite.narrow(zone, searches)
   proof if as_scanned is some(kept) { wide_search_is_needed_for_a_loss(scan, searches, kept) }
-  if as_scanned is some(confirmed) and keeps_every_candidate(confirmed, searches) {
-    prove every index, search in confirmed {
-      search.slot == searches[index].slot
-        and (is_confirmed(scan, search)
-          or not scan.may_confirm(search.slot)
-          or scan.is_out_of_form(search.slot))
-    } by {
-      narrowed_is_confirmed(scan, searches, index, search, false)
-    }
-
-    return Confirmation { kept: confirmed, needs_guess: false }
+  if as_scanned is some(kept) and keeps_every_candidate(kept, searches) {
+    proof all_narrowed_are_confirmed(scan, searches, kept, false)
+    return Confirmation { kept, needs_guess: false }
   }
 
   // As it was scanned, the optional data passes with no combination, or rules a candidate out.
   prove scan.needs_wide_search()
   widened = searches.map(search => widen(search, today, guesses))
-  prove every index, search in widened { is_searched(scan, search, true) } by {
-    widened_is_searched(scan, searches[index], search)
-  }
-
-  prove are_searched(scan, widened, true)
-  proof combinations_agree(scan, widened, true)
-  confirmed = composite.narrow(zone, widened)
-  proof if confirmed is some(kept) {
-    prove every index, search in kept {
-      search.slot == searches[index].slot
-        and (is_confirmed(scan, search)
-          or not scan.may_confirm(search.slot)
-          or scan.is_out_of_form(search.slot))
-    } by {
-      narrowed_is_confirmed(scan, widened, index, search, true)
-    }
-  }
-
-  Confirmation { kept: try confirmed, needs_guess: as_scanned is none }
+  proof all_widened_are_searched(scan, searches, widened)
+  proof searches_can_be_narrowed(scan, widened, true)
+  kept = try composite.narrow(zone, widened)
+  proof all_narrowed_are_confirmed(scan, widened, kept, true)
+  Confirmation { kept, needs_guess: as_scanned is none }
 }
 
 fn keeps_every_candidate(kept: [Search], searches: [Search]) -> Bool {
@@ -275,12 +245,7 @@ fn keeps_every_candidate(kept: [Search], searches: [Search]) -> Bool {
 }
 
 fn widen(search: Search, today: Today, guesses: Guesses) -> Search {
-  claim result.slot == search.slot
-  claim if search.slot.format == :free_text {
-    is_searched_plainly(result, today, guesses, true)
-  } else {
-    result == search
-  }
+  claim is_widened(result, search, today, guesses)
 
   if search.slot.format != :free_text { return search }
   search_look_alikes(search.slot, today, guesses)

@@ -39,21 +39,39 @@ proof fn fit_is_right(scan: Scan, search: Search, fit: FormFit) {
   if search.passing.first() is some(chars) { prove search.passing.has(chars) }
 }
 
-proof fn widened_is_searched(scan: Scan, search: Search, widened: Search) {
-  require is_searched(scan, search, false), widened.slot == search.slot
-  require if search.slot.format == :free_text {
-    is_searched_plainly(widened, scan.today, scan.guesses, true)
-  } else {
-    widened == search
-  }
-
-  claim is_searched(scan, widened, true)
-}
-
 spec fn are_searched(scan: Scan, searches: [Search], is_wide: Bool) -> Bool {
   searches.size == scan.slots.size and every index, search in searches {
     search.slot == scan.slots[index] and is_searched(scan, search, is_wide)
   }
+}
+
+// Whether a card's optional data has been searched for every look-alike. Any other field is left
+// alone.
+spec fn is_widened(widened: Search, search: Search, today: Today, guesses: Guesses) -> Bool {
+  widened.slot == search.slot
+    and if search.slot.format == :free_text {
+      is_searched_plainly(widened, today, guesses, true)
+    } else {
+      widened == search
+    }
+}
+
+proof fn all_widened_are_searched(scan: Scan, searches: [Search], widened: [Search]) {
+  require are_searched(scan, searches, false), widened.size == searches.size
+  require every index, search in searches {
+    is_widened(widened[index], search, scan.today, scan.guesses)
+  }
+
+  claim are_searched(scan, widened, true)
+
+  prove every index, search in widened { is_searched(scan, search, true) } by {
+    widened_is_searched(scan, searches[index], search)
+  }
+}
+
+proof fn widened_is_searched(scan: Scan, search: Search, widened: Search) {
+  require is_searched(scan, search, false), is_widened(widened, search, scan.today, scan.guesses)
+  claim is_searched(scan, widened, true)
 }
 
 // Whether the search has each candidate that passes all its checks once, and nothing else.
@@ -69,9 +87,23 @@ spec fn is_confirmed(scan: Scan, search: Search) -> Bool {
     })
 }
 
-proof fn searches_are_complete(scan: Scan, searches: [Search], is_wide: Bool) {
+// Whether that's so of the field, unless it has to stay unconfirmed.
+spec fn is_confirmed_if_allowed(scan: Scan, search: Search) -> Bool {
+  is_confirmed(scan, search)
+    or not scan.may_confirm(search.slot)
+    or scan.is_out_of_form(search.slot)
+}
+
+spec fn are_confirmed(scan: Scan, kept: [Search]) -> Bool {
+  kept.size == scan.slots.size and every index, search in kept {
+    search.slot == scan.slots[index] and is_confirmed_if_allowed(scan, search)
+  }
+}
+
+proof fn searches_can_be_narrowed(scan: Scan, searches: [Search], is_wide: Bool) {
   require scan.has_all_fields(), are_searched(scan, searches, is_wide)
   claim composite.is_complete(scan.zone, searches)
+  claim agree(scan, searches, is_wide)
 
   prove every search in searches {
     if search.slot.field == :composite_digit {
@@ -88,25 +120,25 @@ spec fn agree(scan: Scan, searches: [Search], is_wide: Bool) -> Bool {
   }
 }
 
-proof fn combinations_agree(scan: Scan, searches: [Search], is_wide: Bool) {
-  require are_searched(scan, searches, is_wide)
-  claim agree(scan, searches, is_wide)
-}
-
 spec fn is_all_kept(kept: [Search], searches: [Search]) -> Bool {
   kept.size == searches.size and every index, search in searches {
     every chars in search.passing { kept[index].passing.has(chars) }
   }
 }
 
-proof fn wide_search_is_needed_for_a_loss(scan: Scan, searches: [Search], kept: [Search]) {
-  require are_searched(scan, searches, false), agree(scan, searches, false)
-  require any whole: List<Char> { scan.is_combination(whole, false) }
-  require kept.size == searches.size
-  require every index, search in searches {
-    composite.is_narrowed(kept[index], search, scan.zone, searches)
-  }
+// Whether some combination passes the composite digit, and narrowing the searches has left these.
+spec fn are_narrowed(scan: Scan, searches: [Search], kept: [Search], is_wide: Bool) -> Bool {
+  are_searched(scan, searches, is_wide)
+    and agree(scan, searches, is_wide)
+    and (any whole: List<Char> { scan.is_combination(whole, is_wide) })
+    and kept.size == searches.size
+    and every index, search in searches {
+      composite.is_narrowed(kept[index], search, scan.zone, searches)
+    }
+}
 
+proof fn wide_search_is_needed_for_a_loss(scan: Scan, searches: [Search], kept: [Search]) {
+  require are_narrowed(scan, searches, kept, false)
   claim scan.needs_wide_search() == not is_all_kept(kept, searches)
 
   prove every index, slot in scan.slots {
@@ -119,6 +151,18 @@ proof fn wide_search_is_needed_for_a_loss(scan: Scan, searches: [Search], kept: 
             scan.is_own_candidate(slot, chars)
           }
     }
+  }
+}
+
+proof fn all_narrowed_are_confirmed(scan: Scan, searches: [Search], kept: [Search], is_wide: Bool) {
+  require scan.has_all_fields(), is_wide == scan.needs_wide_search()
+  require are_narrowed(scan, searches, kept, is_wide)
+  claim are_confirmed(scan, kept)
+
+  prove every index, search in kept {
+    search.slot == scan.slots[index] and is_confirmed_if_allowed(scan, search)
+  } by {
+    narrowed_is_confirmed(scan, searches, index, search, is_wide)
   }
 }
 
@@ -136,9 +180,7 @@ proof fn narrowed_is_confirmed(
   require any whole: List<Char> { scan.is_combination(whole, is_wide) }
   require composite.is_narrowed(kept, searches[index], scan.zone, searches)
   claim kept.slot == searches[index].slot
-  claim if scan.may_confirm(kept.slot) and not scan.is_out_of_form(kept.slot) {
-    is_confirmed(scan, kept)
-  }
+  claim is_confirmed_if_allowed(scan, kept)
 
   slot = searches[index].slot
   unfold composite.is_narrowed(kept, searches[index], scan.zone, searches)
