@@ -23,12 +23,8 @@ type Check = no_digit | passed | unconfirmed
 // card's optional data.
 data Confirmation { kept: List<Search>, needs_guess: Bool }
 
-// A guess can make almost any number or date pass, so it confirms none of them.
-fn Confirmation.holds_for(self, field: Field) -> Bool {
-  not @needs_guess or field is not :number | :birth_date | :expiry_date
-}
-
-// The patterns are those of the forms that apply to the number.
+// Searches each field by itself, applies the composite check, and judges the candidates that are
+// left. The patterns are those of the forms that apply to the number.
 pub fn of(
   zone: Zone,
   patterns: [Text],
@@ -41,6 +37,39 @@ pub fn of(
   claim result.0.map(finding => finding.slot) == scan.slots
   claim scan.has_all_fields() and every finding in result.0 { finding.is_right(scan) }
   claim scan.has_fit(result.1)
+
+  (searches, fit) = search_fields(zone, patterns, today, guesses)
+  confirmation = confirm(zone, searches, proof_only(patterns), today, guesses)
+  found = List.filled_by(searches.size, index => {
+    check = check_of(searches[index].slot, zone.layout, fit, confirmation)
+    proof check_is_right(scan, searches[index].slot, fit, confirmation)
+    search = if check == :passed and confirmation is some(confirmed) {
+      confirmed.kept[index]
+    } else {
+      searches[index]
+    }
+
+    finding = finding_from(search, check)
+    proof finding_is_right(scan, search, check, finding)
+    finding
+  })
+
+  (found, fit)
+}
+
+// Finds the candidates that pass each field's own checks, and says whether the number has any that
+// fit its forms.
+fn search_fields(
+  zone: Zone,
+  patterns: [Text],
+  today: Today,
+  guesses: Guesses,
+) -> (List<Search>, FormFit) {
+  spec scan = Scan { zone, slots: slots.of(zone), patterns, today, guesses }
+
+  proved require patterns.is_empty() or slots.format_of(zone, :number) == :number
+  claim identical(result.0.map(search => search.slot), scan.slots)
+  claim scan.has_all_fields() and are_searched(scan, result.0, false) and scan.has_fit(result.1)
 
   all = slots.of(zone)
   number = all.first_where(slot => slot.field == :number) else panic("every layout has a number")
@@ -65,47 +94,27 @@ pub fn of(
     }
   })
 
-  prove identical(searches.map(search => search.slot), all)
-  prove scan.has_all_fields() and are_searched(scan, searches, false)
-  confirmed = confirm(zone, searches, proof_only(patterns), today, guesses)
-  found = List.filled_by(searches.size, index => {
-    if all[index].field == :number and fit == :out_of_form {
-      Finding {
-        slot: number,
-        reading: judge(number.scanned, searches[index].passing, :unconfirmed),
-      }
-    } else if confirmed is some(passed) and passed.holds_for(all[index].field) {
-      finding_from(passed.kept[index], zone.layout, true)
-    } else {
-      finding_from(searches[index], zone.layout, false)
-    }
-  })
-
-  prove every index, finding in found { finding.is_right(scan) } by {
-    if all[index].field == :number and fit == :out_of_form {
-      out_of_form_is_right(scan, searches[index], finding)
-    } else if confirmed is some(passed) and passed.holds_for(all[index].field) {
-      confirmed_is_right(scan, passed.kept[index], finding)
-    } else {
-      unconfirmed_is_right(scan, searches[index], finding)
-    }
-  }
-
-  (found, fit)
+  (searches, fit)
 }
 
-fn finding_from(search: Search, layout: Layout, is_confirmed: Bool) -> Finding {
-  claim result.slot == search.slot
-  claim is_judged(result, search, layout, is_confirmed)
-
-  slot = search.slot
-  check: Check = if composite.covers(layout, slot.field) {
-    if is_confirmed { :passed } else { :unconfirmed }
-  } else {
-    if slot.format.has_check_digit { :passed } else { :no_digit }
+fn check_of(slot: Slot, layout: Layout, fit: FormFit, confirmation: Confirmation?) -> Check {
+  if slot.field == :number and fit == :out_of_form { return :unconfirmed }
+  if not composite.covers(layout, slot.field) {
+    return if slot.format.has_check_digit { :passed } else { :no_digit }
   }
 
-  Finding { slot, reading: judge(slot.scanned, search.passing, check) }
+  confirmed = confirmation else return :unconfirmed
+
+  // A guess at the optional data can make almost any number or date pass, so it confirms none.
+  is_number_or_date = slot.field is :number | :birth_date | :expiry_date
+  if confirmed.needs_guess and is_number_or_date { :unconfirmed } else { :passed }
+}
+
+fn finding_from(search: Search, check: Check) -> Finding {
+  claim result.slot == search.slot
+  claim is_judged(result, search, check)
+
+  Finding { slot: search.slot, reading: judge(search.slot.scanned, search.passing, check) }
 }
 
 // Whether the reading says what's so of the field's candidates.
@@ -207,13 +216,7 @@ fn confirm(
   spec scan = Scan { zone, slots: searches.map(search => search.slot), patterns, today, guesses }
 
   proved require scan.has_all_fields() and are_searched(scan, searches, false)
-  claim if result is some(confirmed) {
-    are_confirmed(scan, confirmed.kept) and confirmed.needs_guess == not scan.passes_without_guess()
-  } else {
-    every slot in scan.slots {
-      if composite.covers(zone.layout, slot.field) { scan.accepts_nothing(slot) }
-    }
-  }
+  claim is_confirmation(scan, result)
 
   proof searches_can_be_narrowed(scan, searches, false)
   as_scanned = composite.narrow(zone, searches)

@@ -100,6 +100,17 @@ spec fn are_confirmed(scan: Scan, kept: [Search]) -> Bool {
   }
 }
 
+// Whether this is what the composite check makes of the scan. It's none if nothing passes.
+spec fn is_confirmation(scan: Scan, confirmation: Confirmation?) -> Bool {
+  if confirmation is some(confirmed) {
+    are_confirmed(scan, confirmed.kept) and confirmed.needs_guess == not scan.passes_without_guess()
+  } else {
+    every slot in scan.slots {
+      if composite.covers(scan.zone.layout, slot.field) { scan.accepts_nothing(slot) }
+    }
+  }
+}
+
 proof fn searches_can_be_narrowed(scan: Scan, searches: [Search], is_wide: Bool) {
   require scan.has_all_fields(), are_searched(scan, searches, is_wide)
   claim composite.is_complete(scan.zone, searches)
@@ -197,48 +208,42 @@ proof fn narrowed_is_confirmed(
 }
 
 // Whether the finding is the verdict on these candidates.
-spec fn is_judged(finding: Finding, search: Search, layout: Layout, is_confirmed: Bool) -> Bool {
+spec fn is_judged(finding: Finding, search: Search, check: Check) -> Bool {
   (slot, passing) = (search.slot, search.passing)
-  is_covered = composite.covers(layout, slot.field)
-  is_checked = is_covered or slot.format.has_check_digit
-  has_failed = is_covered and not is_confirmed
   finding.slot == slot and match finding.reading {
-    :verified(chars) =>
-      not has_failed and is_checked and passing == [chars] and chars == slot.scanned
-    :repaired(chars) =>
-      not has_failed and is_checked and passing == [chars] and chars != slot.scanned
-    :unchecked(chars) => not is_checked and passing == [chars]
-    :ambiguous(all) => not has_failed and all == passing and all.size >= 2
-    :unconfirmed(all) => has_failed and all == passing and not all.is_empty()
+    :verified(chars) => check == :passed and passing == [chars] and chars == slot.scanned
+    :repaired(chars) => check == :passed and passing == [chars] and chars != slot.scanned
+    :unchecked(chars) => check == :no_digit and passing == [chars]
+    :ambiguous(all) => check != :unconfirmed and all == passing and all.size >= 2
+    :unconfirmed(all) => check == :unconfirmed and all == passing and not all.is_empty()
     :unreadable(_) => passing.is_empty()
   }
 }
 
-proof fn confirmed_is_right(scan: Scan, search: Search, finding: Finding) {
-  require search.slot.is_in(scan.zone), is_confirmed(scan, search)
-  require is_judged(finding, search, scan.zone.layout, true)
-  claim finding.is_right(scan)
-}
+proof fn check_is_right(scan: Scan, slot: Slot, fit: FormFit, confirmation: Confirmation?) {
+  spec check = check_of(slot, scan.zone.layout, fit, confirmation)
 
-proof fn unconfirmed_is_right(scan: Scan, search: Search, finding: Finding) {
-  require search.slot.is_in(scan.zone), is_searched(scan, search, false)
-  require not scan.is_out_of_form(search.slot)
-  require if composite.covers(scan.zone.layout, search.slot.field) {
-    scan.accepts_nothing(search.slot) or not scan.may_confirm(search.slot)
+  require scan.slots.has(slot), slot.is_in(scan.zone)
+  require scan.has_fit(fit), is_confirmation(scan, confirmation)
+
+  claim if check == :unconfirmed {
+    scan.accepts_nothing(slot)
+  } else {
+    scan.may_confirm(slot)
+      and not scan.is_out_of_form(slot)
+      and (check == :passed) == scan.has_check_digit(slot.field)
   }
 
-  require is_judged(finding, search, scan.zone.layout, false)
-  claim finding.is_right(scan)
+  // A visa has no composite digit, so it needs no guess to pass one.
+  if not scan.zone.layout.has_composite_digit { prove scan.is_combination(scan.zone.chars, false) }
 }
 
-proof fn out_of_form_is_right(scan: Scan, search: Search, finding: Finding) {
-  require scan.is_out_of_form(search.slot),
-    is_searched(scan, search, false),
-    finding.slot == search.slot
-  require if search.passing.is_empty() {
-    finding.reading is :unreadable(_)
+proof fn finding_is_right(scan: Scan, search: Search, check: Check, finding: Finding) {
+  require is_judged(finding, search, check)
+  require if check == :unconfirmed {
+    is_searched(scan, search, false) and scan.accepts_nothing(search.slot)
   } else {
-    finding.reading == :unconfirmed(search.passing)
+    is_confirmed(scan, search) and (check == :passed) == scan.has_check_digit(search.slot.field)
   }
 
   claim finding.is_right(scan)
