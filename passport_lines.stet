@@ -88,8 +88,12 @@ export fn read_document_with_forms(
 
   // The document is read with the patterns of just the forms that apply to it, as it's returned.
   claim if succeeds {
-    result
-      == read_zone(Zone.of(scan), patterns_for(result, Zone.of(scan), listed), today, max_guesses)
+    result == read_zone(
+      Zone.of(scan),
+      patterns_that_apply(result, Zone.of(scan), listed),
+      today,
+      max_guesses,
+    )
   }
 
   claim if succeeds {
@@ -117,7 +121,7 @@ export fn read_document_with_forms(
 
   // Which forms apply depends on the issuer as it's returned.
   plain = read_zone(zone, [], today, max_guesses)
-  patterns = patterns_for(plain, zone, listed)
+  patterns = patterns_that_apply(plain, zone, listed)
   if patterns.is_empty() { return plain }
   document = read_zone(zone, patterns, today, max_guesses)
   proof forms_leave_the_issuer_alone(plain, document, zone, patterns, today, max_guesses)
@@ -128,7 +132,9 @@ export fn read_document_with_forms(
   document
 }
 
-fn patterns_for(document: Document, zone: Zone, listed: [Form]) -> List<Text> {
+// Lists the patterns of the forms for this document. None applies if the issuer is in doubt, or to
+// a long number.
+fn patterns_that_apply(document: Document, zone: Zone, listed: [Form]) -> List<Text> {
   claim result.strictly_sorted((a, b) => a < b)
   claim every pattern in result {
     any form in listed { document.comes_under(form, zone) and form.pattern == pattern }
@@ -140,10 +146,15 @@ fn patterns_for(document: Document, zone: Zone, listed: [Form]) -> List<Text> {
 
   claim result.is_empty() or slots.format_of(zone, :number) == :number
 
-  // The code may be in doubt for its second character, which says nothing about the forms.
-  letter = if zone.chars[0] == '1' { "I" } else { Text.from_chars(zone.chars[..1]) }
   issuer = document.issuing_state.settled() else return []
-  if slots.has_long_number(zone) { [] } else { forms.patterns_for(listed, letter, issuer) }
+  if slots.has_long_number(zone) { return [] }
+  forms.patterns_for(listed, form_letter(zone), issuer)
+}
+
+// Forms go by the code's first scanned character, with 1 counting as I. The code's reading isn't
+// used, since it may be in doubt for its second character alone.
+fn form_letter(zone: Zone) -> Text {
+  if zone.chars[0] == '1' { "I" } else { Text.from_chars(zone.chars[..1]) }
 }
 
 // Rule 9. Two lists with the same forms give the same answer, so long as neither is too long.
@@ -164,6 +175,8 @@ pub proof fn order_of_forms_is_ignored(
   if Zone.of(scan) returns zone {
     plain = read_zone(zone, [], today, guesses)
     same_forms_give_the_same_patterns(plain, zone, one, other)
+    patterns_go_by_the_plain_reading(scan, today, guesses, one)
+    patterns_go_by_the_plain_reading(scan, today, guesses, other)
   }
 }
 
@@ -267,39 +280,51 @@ fn document_of(
   claim result.number_form == fit
   claim every finding in found { result.shows(finding, today) }
   claim are_repairs_of(result.repairs, found, zone.layout)
-  claim result.may_be_shifted == result.could_be_shifted()
+  claim result.may_be_shifted
+    == could_be_shifted(zone, result.issuing_state, result.nationality, result.repairs)
 
-  var document = Document {
+  document_code = reading_of(found, :document_code, formats.document_code)
+  issuing_state = reading_of(found, :issuing_state, states.parse)
+  name = name_of(found, zone.name_line)
+  number = reading_of(found, :number, formats.number)
+  nationality = reading_of(found, :nationality, states.parse)
+  birth_date = reading_of(found, :birth_date, chars => formats.birth_date(chars, today))
+  sex = reading_of(found, :sex, formats.sex)
+  expiry_date = reading_of(found, :expiry_date, chars => formats.expiry_date(chars, today))
+  optional_data =
+    reading_of(found, :optional_data, chars => formats.optional_data(zone.layout, chars))
+  repairs = swaps.repairs_of(found, zone.layout)
+  may_be_shifted = could_be_shifted(zone, issuing_state, nationality, repairs)
+  Document {
     layout: zone.layout,
-    document_code: reading_of(found, :document_code, formats.document_code),
-    issuing_state: reading_of(found, :issuing_state, states.parse),
-    name: name_of(found, zone.name_line),
+    document_code,
+    issuing_state,
+    name,
     name_line: zone.name_line,
-    number: reading_of(found, :number, formats.number),
+    may_be_shifted,
+    number,
     number_form: fit,
-    nationality: reading_of(found, :nationality, states.parse),
-    birth_date: reading_of(found, :birth_date, chars => formats.birth_date(chars, today)),
-    sex: reading_of(found, :sex, formats.sex),
-    expiry_date: reading_of(found, :expiry_date, chars => formats.expiry_date(chars, today)),
-    optional_data: reading_of(
-      found,
-      :optional_data,
-      chars => formats.optional_data(zone.layout, chars),
-    ),
-    repairs: swaps.repairs_of(found, zone.layout),
+    nationality,
+    birth_date,
+    sex,
+    expiry_date,
+    optional_data,
+    repairs,
     blind_spots: swaps.blind_spots_of(found, zone.layout, patterns, today),
   }
-
-  document.may_be_shifted = document.could_be_shifted()
-  document
 }
 
 // A miscount before the name moves the issuer too, and seldom leaves it the same as the
 // nationality, which is on the other line. On a card of three lines, the name has a line to itself.
-fn Document.could_be_shifted(self) -> Bool {
-  if @layout.line_count != 2 or @name_line == :as_scanned { return false }
-  issuer = @issuing_state.settled() else return true
-  @repairs.any(repair => repair.field == :issuing_state) or @nationality.settled() != issuer
+fn could_be_shifted(
+  zone: Zone,
+  issuing_state: Reading<Text>,
+  nationality: Reading<Text>,
+  repairs: [Swap],
+) -> Bool {
+  if zone.layout.line_count != 2 or zone.name_line == :as_scanned { return false }
+  issuer = issuing_state.settled() else return true
+  repairs.any(repair => repair.field == :issuing_state) or nationality.settled() != issuer
 }
 
 fn name_of(found: [Finding], name_line: NameLine) -> NameReading {

@@ -73,6 +73,19 @@ proof fn issuer_is_the_same(one: Document, other: Document, first: Scan, second:
   prove every chars: List<Char> { first.accepts(slot, chars) == second.accepts(slot, chars) }
 }
 
+proof fn patterns_go_by_the_plain_reading(
+  scan: Str,
+  today: Today,
+  guesses: Guesses,
+  listed: [Form],
+) {
+  claim if read_document_with_forms(scan, today, guesses, listed) returns document {
+    zone = Zone.of(scan)
+    plain = read_zone(zone, [], today, guesses)
+    document == read_zone(zone, patterns_that_apply(plain, zone, listed), today, guesses)
+  }
+}
+
 proof fn same_forms_give_the_same_patterns(
   document: Document,
   zone: Zone,
@@ -81,11 +94,11 @@ proof fn same_forms_give_the_same_patterns(
 ) {
   require every form in one { other.has(form) }
   require every form in other { one.has(form) }
-  claim patterns_for(document, zone, one) == patterns_for(document, zone, other)
+  claim patterns_that_apply(document, zone, one) == patterns_that_apply(document, zone, other)
 
   same_members_sorted(
-    patterns_for(document, zone, one),
-    patterns_for(document, zone, other),
+    patterns_that_apply(document, zone, one),
+    patterns_that_apply(document, zone, other),
     (a, b) => a < b,
   )
 }

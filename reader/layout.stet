@@ -36,6 +36,9 @@ pub data Zone { layout: Layout, chars: List<Char>, name_line: NameLine }
 // Spaces and blank lines are dropped, since recognition adds them and no zone has any. It also
 // miscounts the fillers after a name, which is forgiven. Any other line of the wrong length is
 // refused, since there's no telling which of its fields have moved.
+//
+// A byte order mark at the very start of the scan is dropped too. Str.lines does that, here and in
+// the claims, so splitting the scan another way would keep it. A mark anywhere else is a character.
 pub fn Zone.of(scan: Str) -> Zone fails UnknownLayout {
   spec lines = without_spaces(scan.lines())
 
