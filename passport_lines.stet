@@ -124,7 +124,8 @@ export fn read_document_with_forms(
   patterns = patterns_that_apply(plain, zone, listed)
   if patterns.is_empty() { return plain }
   document = read_zone(zone, patterns, today, max_guesses)
-  proof forms_leave_the_issuer_alone(plain, document, zone, patterns, today, max_guesses)
+  spec without = Scan { zone, slots: slots.of(zone), patterns: [], today, guesses: max_guesses }
+  proof forms_leave_the_issuer_alone(plain, document, without, Scan { ..without, patterns })
   prove any form in listed {
     document.comes_under(form, zone) and form.pattern == patterns[0]
   }

@@ -17,12 +17,23 @@ spec fn are_right(found: [Finding], scan: Scan) -> Bool {
     and every finding in found { finding.slot.is_in(scan.zone) and finding.is_right(scan) }
 }
 
+// Whether there's a right finding for each of the scan's fields, in order.
+spec fn are_findings_of(found: [Finding], scan: Scan) -> Bool {
+  are_right(found, scan)
+    and scan.has_all_fields()
+    and found.map(finding => finding.slot) == scan.slots
+}
+
+// Whether these are the scan's findings, and the document has just their verdicts, values and
+// repairs.
+spec fn Document.is_made_from(self, found: [Finding], scan: Scan) -> Bool {
+  are_findings_of(found, scan)
+    and (every finding in found { @shows(finding, scan.today) })
+    and are_repairs_of(@repairs, found, scan.zone.layout)
+}
+
 proof fn document_is_right(document: Document, found: [Finding], scan: Scan) {
-  require are_right(found, scan), scan.has_all_fields()
-  require found.map(finding => finding.slot) == scan.slots
-  require every finding in found { document.shows(finding, scan.today) }
-  require are_repairs_of(document.repairs, found, scan.zone.layout)
-  require document.name_line == scan.zone.name_line
+  require document.is_made_from(found, scan), document.name_line == scan.zone.name_line
   claim document.only_swaps_look_alikes(scan.zone)
   claim every index, slot in scan.slots {
     document.has_value_in(slot, scan)
@@ -59,17 +70,6 @@ proof fn accepted_has_only_look_alikes(scan: Scan, slot: Slot, chars: List<Char>
   claim if slot.format == :name { names.is_mended(chars, slot.scanned) }
 }
 
-proof fn accepted_fits_a_form(scan: Scan, slot: Slot, chars: List<Char>) {
-  require scan.slots.has(slot), scan.accepts(slot, chars), scan.is_in_form(slot)
-  claim formats.passes(:number, chars, scan.today)
-  claim candidates.has_only_look_alikes(chars, slot.scanned)
-  claim any pattern in scan.patterns { forms.matches(chars, pattern) }
-
-  if forms.is_allowed(chars, slot.scanned, scan.patterns, scan.guesses) {
-    forms.allowed_matches(chars, slot.scanned, scan.patterns, scan.guesses)
-  }
-}
-
 proof fn finding_has_only_look_alikes(scan: Scan, finding: Finding) {
   require scan.slots.has(finding.slot), finding.is_right(scan)
   claim candidates.has_only_look_alikes(finding.chars(), finding.slot.scanned)
@@ -98,8 +98,7 @@ proof fn corrected_has_the_finding(
   scan: Scan,
   finding: Finding,
 ) {
-  require are_right(found, scan), found.has(finding)
-  require are_repairs_of(document.repairs, found, scan.zone.layout)
+  require document.is_made_from(found, scan), found.has(finding)
   claim finding.slot.chars_in(document.corrected(scan.zone)) == finding.chars()
 
   layout = scan.zone.layout
@@ -115,8 +114,7 @@ proof fn corrected_has_the_finding(
 }
 
 proof fn repairs_are_look_alikes(document: Document, found: [Finding], scan: Scan) {
-  require are_right(found, scan), every finding in found { scan.slots.has(finding.slot) }
-  require are_repairs_of(document.repairs, found, scan.zone.layout)
+  require document.is_made_from(found, scan)
   claim document.only_swaps_look_alikes(scan.zone)
 
   (zone, layout) = (scan.zone, scan.zone.layout)
@@ -133,8 +131,7 @@ proof fn repairs_are_look_alikes(document: Document, found: [Finding], scan: Sca
 }
 
 proof fn field_is_right(document: Document, found: [Finding], scan: Scan, finding: Finding) {
-  require are_right(found, scan), found.has(finding), document.shows(finding, scan.today)
-  require are_repairs_of(document.repairs, found, scan.zone.layout)
+  require document.is_made_from(found, scan), found.has(finding)
   claim document.has_value_in(finding.slot, scan)
   claim document.has_right_verdict(finding.slot, scan)
 
@@ -177,9 +174,7 @@ proof fn own_digit_passes(document: Document, scan: Scan, slot: Slot) {
 }
 
 proof fn name_is_right(document: Document, found: [Finding], scan: Scan, finding: Finding) {
-  require are_right(found, scan), found.has(finding), scan.slots.has(finding.slot)
-  require finding.slot.field == :name, document.shows(finding, scan.today)
-  require are_repairs_of(document.repairs, found, scan.zone.layout)
+  require document.is_made_from(found, scan), found.has(finding), finding.slot.field == :name
   require document.name_line == scan.zone.name_line
   claim document.has_right_name(finding.slot, scan.zone)
 
@@ -214,9 +209,7 @@ proof fn covered_field_is_corrected(
   finding: Finding,
   whole: List<Char>,
 ) {
-  require are_right(found, scan), found.has(finding), scan.slots.has(finding.slot)
-  require document.shows(finding, scan.today), document.has_all_checked()
-  require are_repairs_of(document.repairs, found, scan.zone.layout)
+  require document.is_made_from(found, scan), found.has(finding), document.has_all_checked()
   require composite.covers(scan.zone.layout, finding.slot.field)
   require scan.is_combination(whole, scan.needs_wide_search())
   claim finding.slot.chars_in(document.corrected(scan.zone)) == finding.slot.chars_in(whole)
@@ -236,10 +229,7 @@ proof fn combination_is_corrected(
   scan: Scan,
   whole: List<Char>,
 ) {
-  require are_right(found, scan), scan.has_all_fields()
-  require found.map(finding => finding.slot) == scan.slots
-  require every finding in found { document.shows(finding, scan.today) }
-  require document.has_all_checked(), are_repairs_of(document.repairs, found, scan.zone.layout)
+  require document.is_made_from(found, scan), document.has_all_checked()
   require scan.is_combination(whole, scan.needs_wide_search())
   claim composite.passes(scan.zone.layout, document.corrected(scan.zone))
 
@@ -265,10 +255,7 @@ proof fn combination_is_corrected(
 }
 
 proof fn composite_digit_passes(document: Document, found: [Finding], scan: Scan) {
-  require are_right(found, scan), scan.has_all_fields()
-  require found.map(finding => finding.slot) == scan.slots
-  require every finding in found { document.shows(finding, scan.today) }
-  require document.has_all_checked(), are_repairs_of(document.repairs, found, scan.zone.layout)
+  require document.is_made_from(found, scan), document.has_all_checked()
   claim composite.passes(scan.zone.layout, document.corrected(scan.zone))
 
   if scan.slots.find_where(slot => slot.field == :optional_data) is some(index) {
@@ -334,10 +321,7 @@ proof fn combination_confirms(document: Document, scan: Scan, whole: List<Char>)
 }
 
 proof fn card_is_confirmed(document: Document, found: [Finding], scan: Scan) {
-  require are_right(found, scan), scan.has_all_fields()
-  require found.map(finding => finding.slot) == scan.slots
-  require every finding in found { document.shows(finding, scan.today) }
-  require are_repairs_of(document.repairs, found, scan.zone.layout)
+  require document.is_made_from(found, scan)
   require scan.zone.layout is :td1 | :td2, document.has_number_or_date_checked()
   claim any whole: List<Char> { document.is_confirmed_by(whole, scan) }
 
@@ -410,8 +394,7 @@ proof fn mentioned_can_be_decoded(scan: Scan, finding: Finding, chars: List<Char
 }
 
 proof fn findings_can_be_shown(found: [Finding], scan: Scan) {
-  require are_right(found, scan), scan.has_all_fields()
-  require found.map(finding => finding.slot) == scan.slots
+  require are_findings_of(found, scan)
   claim can_be_shown(found, scan.zone.layout, scan.today)
 
   prove every index, slot in scan.slots { found[index].slot.field == slot.field }

@@ -17,6 +17,17 @@ proof fn checked_number_matches(document: Document, scan: Scan) {
   }
 }
 
+proof fn accepted_fits_a_form(scan: Scan, slot: Slot, chars: List<Char>) {
+  require scan.slots.has(slot), scan.accepts(slot, chars), scan.is_in_form(slot)
+  claim formats.passes(:number, chars, scan.today)
+  claim candidates.has_only_look_alikes(chars, slot.scanned)
+  claim any pattern in scan.patterns { forms.matches(chars, pattern) }
+
+  if forms.is_allowed(chars, slot.scanned, scan.patterns, scan.guesses) {
+    forms.allowed_matches(chars, slot.scanned, scan.patterns, scan.guesses)
+  }
+}
+
 spec fn is_read_from(document: Document, scan: Scan) -> Bool {
   every slot in scan.slots {
     document.has_value_in(slot, scan) and document.has_right_verdict(slot, scan)
@@ -26,16 +37,12 @@ spec fn is_read_from(document: Document, scan: Scan) -> Bool {
 proof fn forms_leave_the_issuer_alone(
   plain: Document,
   document: Document,
-  zone: Zone,
-  patterns: List<Text>,
-  today: Today,
-  guesses: Guesses,
+  without: Scan,
+  given: Scan,
 ) {
-  spec without = Scan { zone, slots: slots.of(zone), patterns: [], today, guesses }
-  spec given = Scan { zone, slots: slots.of(zone), patterns, today, guesses }
-
+  require without.slots == slots.of(given.zone), given.slots == without.slots
+  require without.today == given.today, without.guesses == given.guesses
   require is_read_from(plain, without), is_read_from(document, given)
-
   claim plain.issuing_state.settled() == document.issuing_state.settled()
 
   if given.slots.first_where(each => each.field == :issuing_state) is some(slot) {
