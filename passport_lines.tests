@@ -1,8 +1,6 @@
 import ./reader/specimens
-
-const today = Date { year: 2027, month: 1, day: 8 }
-
-fn scanned(scan: Str) -> Document { read_document(scan, today, 1) }
+import ./tests/helpers { described, scanned, two_lines }
+import ./tests/issuer { today }
 
 test "a clean passport is read in full" {
   expect scanned(specimens.td3) == Document {
@@ -49,13 +47,6 @@ test "a field that fails its checks is returned as it was scanned" {
 
 test "text with no known layout is refused" {
   expect scanned("PASSPORT") fails UnknownLayout { line_lengths: [8] }
-}
-
-// Each repair as "field line:column scanned>replacement".
-fn described(listed: [Swap]) -> List<Text> {
-  listed.map(
-    each => "{each.field.name} {each.line}:{each.column} {each.scanned}>{each.replacement}"
-  )
 }
 
 test "letters in a date are repaired by their type, without a guess" {
@@ -307,12 +298,11 @@ test "a 6 in a date or a check digit isn't a blind spot, and nor is one in an un
   expect scanned(each(specimens.td1, specimens.mrv_a)).blind_spots == []
 }
 
-fn with_first_line(first_line: Str) -> Text {
-  "{first_line.pad_end(44, '<')}\n5334013720UTO8803115M3106028<<<<<<<<<<<<<<04"
-}
+// The second line of a sound passport, which has no blind spot.
+const utopian = "5334013720UTO8803115M3106028<<<<<<<<<<<<<<04"
 
 test "given names that join the surname have a blind spot, whatever the limit on guesses" {
-  passport = read_document(with_first_line("P<UTOSMITH<KJOHN<PAUL"), today, each(0, 1, 2))
+  passport = read_document(two_lines("P<UTOSMITH<KJOHN<PAUL", utopian), today, each(0, 1, 2))
   expect passport.name
     == :unchecked(Name { surname: "SMITH KJOHN PAUL", given_names: "", may_be_cut_short: false })
   expect described(passport.blind_spots) == ["name 1:12 K><"] and passport.repairs == []
@@ -320,7 +310,7 @@ test "given names that join the surname have a blind spot, whatever the limit on
 
 // The columns of the blind spots in a passport that has no repairs.
 fn blind_columns(first_line: Str) -> List<Int> {
-  passport = scanned(with_first_line(first_line))
+  passport = scanned(two_lines(first_line, utopian))
   expect passport.repairs == []
   passport.blind_spots.map(spot => Int(spot.column))
 }

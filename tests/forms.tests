@@ -6,7 +6,7 @@ import ../reader/candidates { Guesses }
 import ../reader/dates { BirthDate }
 import ../reader/forms { BadForm, Form }
 import ../reader/layout { UnknownLayout }
-import ../reader/swaps { Swap }
+import ./helpers { british, described, two_lines }
 import ./issuer { today }
 
 fn form(line: Str) -> Form {
@@ -24,23 +24,16 @@ const listed: List<Form> = [
   form("I UTO #########"),
 ]
 
-const british = "5364013723GBR8803115M3106028<<<<<<<<<<<<<<08"
 const born = BirthDate { year: 1988, month: 3, day: 11 }
 const expires = Date { year: 2031, month: 6, day: 2 }
 
-fn lines(start: Str, second_line: Str) -> Text {
-  "{"{start}SMITH<<JOHN".pad_end(second_line.size, '<')}\n{second_line}"
+// John Smith's passport, issued by the state that this second line gives as his nationality.
+fn own_passport(second_line: Str) -> Text {
+  two_lines("P<{second_line[10..13]}SMITH<<JOHN", second_line)
 }
 
-// A passport whose issuer is its holder's state.
-fn passport(second_line: Str) -> Text { lines("P<{second_line[10..13]}", second_line) }
-
-fn scanned(scan: Str, guesses: Guesses = 1) -> Document {
+fn read_with_listed(scan: Str, guesses: Guesses = 1) -> Document {
   read_document_with_forms(scan, today, guesses, listed)
-}
-
-fn described(swaps: [Swap]) -> Text {
-  swaps.map(each => "{each.line}:{each.column} {each.scanned}>{each.replacement}").join(", ")
 }
 
 fn Document.has_verified_dates(self) -> Bool {
@@ -51,55 +44,57 @@ fn Document.has_unconfirmed_dates(self) -> Bool {
   @birth_date is :unconfirmed([_]) and @expiry_date == :unconfirmed([expires])
 }
 
-fn expect_repair(document: Document, number: Str, repairs: Str) {
+fn expect_repair(document: Document, number: Str, repairs: [Text]) {
   expect document.number == :repaired(number) and described(document.repairs) == repairs
   expect document.number_form == :in_form and document.blind_spots == []
   expect document.has_verified_dates()
 }
 
 test "a number that fits its form has no blind spot that the form rules out" {
-  document = scanned(passport(british))
+  document = read_with_listed(own_passport(british))
   expect document.number == :verified("536401372") and document.number_form == :in_form
   expect document.repairs == [] and document.blind_spots == [] and document.has_verified_dates()
 }
 
 test "a swap that a form forces takes no guess" {
-  expect_repair(scanned(passport(british.replace("536", "53G"))), "536401372", "2:3 G>6")
+  expect_repair(read_with_listed(own_passport(british.replace("536", "53G"))), "536401372", [
+    "number 2:3 G>6",
+  ])
   expect_repair(
-    scanned(passport(british.replace("53640", "S364O")), each(0, 1)),
+    read_with_listed(own_passport(british.replace("53640", "S364O")), each(0, 1)),
     "536401372",
-    "2:1 S>5, 2:5 O>0",
+    ["number 2:1 S>5", "number 2:5 O>0"],
   )
   expect_repair(
-    scanned(passport("P012345672AUS8803115M3106028<<<<<<<<<<<<<<00"), each(0, 1)),
+    read_with_listed(own_passport("P012345672AUS8803115M3106028<<<<<<<<<<<<<<00"), each(0, 1)),
     "PD1234567",
-    "2:2 0>D",
+    ["number 2:2 0>D"],
   )
 }
 
 test "a number that passes its digit is repaired if it fits no form" {
   expect_repair(
-    scanned(passport("XY1OO23454PHL8803115M3106028<<<<<<<<<<<<<<06")),
+    read_with_listed(own_passport("XY1OO23454PHL8803115M3106028<<<<<<<<<<<<<<06")),
     "XY1002345",
-    "2:4 O>0, 2:5 O>0",
+    ["number 2:4 O>0", "number 2:5 O>0"],
   )
   expect_repair(
-    scanned(passport("LH123457K2NZL8803115M3106028<<<<<<<<<<<<<<00")),
+    read_with_listed(own_passport("LH123457K2NZL8803115M3106028<<<<<<<<<<<<<<00")),
     "LH123457",
-    "2:9 K><",
+    ["number 2:9 K><"],
   )
 }
 
 const american = "6344016729USA8803115M3106028<<<<<<<<<<<<<<06"
 
 test "an issuer's other form can be a blind spot" {
-  document = scanned(passport(american))
+  document = read_with_listed(own_passport(american))
   expect document.number == :verified("634401672") and document.number_form == :in_form
-  expect described(document.blind_spots) == "2:1 6>G" and document.has_verified_dates()
+  expect described(document.blind_spots) == ["number 2:1 6>G"] and document.has_verified_dates()
 }
 
 test "an issuer's other form can make a number ambiguous" {
-  document = scanned(passport(american.replace("63440", "6344O")))
+  document = read_with_listed(own_passport(american.replace("63440", "6344O")))
   expect document.number == :ambiguous(["634401672", "G34401672"])
   expect document.number_form == :in_form and document.has_verified_dates()
   expect document.repairs == [] and document.blind_spots == []
@@ -107,21 +102,25 @@ test "an issuer's other form can make a number ambiguous" {
 
 test "a blind spot at a repaired character is a swap from the repair" {
   // The second form would take a guess for the O.
-  document = read_document_with_forms(passport(american.replace("63440", "G344O")), today, 0, [
+  document = read_document_with_forms(own_passport(american.replace("63440", "G344O")), today, 0, [
     form("P USA #########"),
     form("P USA @????????"),
   ])
-  expect described(document.repairs) == "2:1 G>6, 2:5 O>0"
-  expect described(document.blind_spots) == "2:1 6>G"
+  expect described(document.repairs) == ["number 2:1 G>6", "number 2:5 O>0"]
+  expect described(document.blind_spots) == ["number 2:1 6>G"]
 }
 
 test "a sound number from a series that isn't listed can be repaired into a listed form" {
-  expect_repair(scanned(lines("P<GBR", american.replace("6344", "G344"))), "634401672", "2:1 G>6")
+  expect_repair(
+    read_with_listed(two_lines("P<GBRSMITH<<JOHN", american.replace("6344", "G344"))),
+    "634401672",
+    ["number 2:1 G>6"],
+  )
 }
 
 test "a blind spot is one swap, so a form that's two away gives none" {
   document = read_document_with_forms(
-    passport("6644016728USA8803115M3106028<<<<<<<<<<<<<<08"),
+    own_passport("6644016728USA8803115M3106028<<<<<<<<<<<<<<08"),
     today,
     1,
     [form("P USA #########"), form("P USA @@#######")],
@@ -130,57 +129,59 @@ test "a blind spot is one swap, so a form that's two away gives none" {
 }
 
 test "a swap that a form leaves open takes a guess" {
-  scan = passport("L0123457<0NZL8803115M3106028<<<<<<<<<<<<<<04")
-  expect_repair(scanned(scan, each(1, 2)), "LD123457", "2:2 0>D")
-  strict = scanned(scan, 0)
+  scan = own_passport("L0123457<0NZL8803115M3106028<<<<<<<<<<<<<<04")
+  expect_repair(read_with_listed(scan, each(1, 2)), "LD123457", ["number 2:2 0>D"])
+  strict = read_with_listed(scan, 0)
   expect strict.number == :unreadable("L0123457<0") and strict.number_form == :out_of_form
   expect strict.has_unconfirmed_dates() and strict.repairs == [] and strict.blind_spots == []
 }
 
 test "a number that's out of form is unconfirmed, and doesn't spoil the dates" {
-  document = scanned(passport("AB12345671GBR8803115M3106028<<<<<<<<<<<<<<02"))
+  document = read_with_listed(own_passport("AB12345671GBR8803115M3106028<<<<<<<<<<<<<<02"))
   expect document.number == :unconfirmed(["AB1234567"]) and document.number_form == :out_of_form
   expect document.has_verified_dates() and document.repairs == [] and document.blind_spots == []
 }
 
 test "a visa's number can be out of form, though it has no composite digit" {
-  scan = lines("V<GBR", "AB12345671GBR8803115M3106028<<<<<<<<")
+  scan = two_lines("V<GBRSMITH<<JOHN", "AB12345671GBR8803115M3106028<<<<<<<<")
   visa = read_document_with_forms(scan, today, 1, [form("V GBR #########")])
   expect visa.number == :unconfirmed(["AB1234567"]) and visa.number_form == :out_of_form
   expect visa.has_verified_dates()
 }
 
 test "a form applies to an issuer that was repaired" {
-  document = scanned(lines(each("P<6BR", "P06BR", "P?6BR"), british.replace("536", "53G")))
+  start = each("P<6BR", "P06BR", "P?6BR")
+  document = read_with_listed(two_lines("{start}SMITH<<JOHN", british.replace("536", "53G")))
   expect document.issuing_state == :unchecked("GBR")
-  expect_repair(document, "536401372", "1:3 6>G, 2:3 G>6")
+  expect_repair(document, "536401372", ["issuing_state 1:3 6>G", "number 2:3 G>6"])
 }
 
 test "no form applies to another issuer or document, or to an issuer that's in doubt" {
-  scan = lines(each("P<UTO", "V<GBR", "?<GBR", "P<GB0", "P<GB?"), british.replace("536", "53G"))
+  start = each("P<UTO", "V<GBR", "?<GBR", "P<GB0", "P<GB?")
+  scan = two_lines("{start}SMITH<<JOHN", british.replace("536", "53G"))
   document = read_document_with_forms(scan, today, 1, listed + [form("P GBD #"), form("P GBO #")])
   expect document.number == :verified("53G401372") and document.number_form == :no_form
-  expect described(document.blind_spots) == "2:3 G>6" and document.has_verified_dates()
+  expect described(document.blind_spots) == ["number 2:3 G>6"] and document.has_verified_dates()
   expect document == read_document(scan, today, 1)
 }
 
-fn chinese(code: Str) -> Text {
-  "{"{code}CHNWANG<<WEI".pad_end(44, '<')}\nEA1OO23459CHN9003141M3106028<<<<<<<<<<<<<<00"
-}
+const misread_chinese = "EA1OO23459CHN9003141M3106028<<<<<<<<<<<<<<00"
 
 test "a form applies though the code is ambiguous or unreadable" {
   code = each("P0", "P7")
   guesses: Guesses = each(0, 1, 2)
-  document = read_document_with_forms(chinese(code), today, guesses, [form("P CHN E@#######")])
+  scan = two_lines("{code}CHNWANG<<WEI", misread_chinese)
+  document = read_document_with_forms(scan, today, guesses, [form("P CHN E@#######")])
   expect document.number == :repaired("EA1002345") and document.number_form == :in_form
-  expect described(document.repairs) == "2:4 O>0, 2:5 O>0"
+  expect described(document.repairs) == ["number 2:4 O>0", "number 2:5 O>0"]
   expect document.document_code
     == if code == "P0" and guesses > 0 { :ambiguous(["PO", "PD", "PQ"]) } else { :unreadable(code) }
 }
 
 test "no form applies if the code starts with another character" {
   (code, line) = each(("70", "P CHN E@#######"), ("P0", "V CHN E@#######"))
-  document = read_document_with_forms(chinese(code), today, each(0, 1, 2), [form(line)])
+  scan = two_lines("{code}CHNWANG<<WEI", misread_chinese)
+  document = read_document_with_forms(scan, today, each(0, 1, 2), [form(line)])
   expect document.number == :verified("EA1OO2345") and document.number_form == :no_form
 }
 
@@ -193,17 +194,17 @@ test "a code that starts with 1 has the forms for I" {
   card = read_document_with_forms(scan, today, 1, [form("I UTO @@#######")])
   expect card.document_code == :ambiguous(["ID", "IO", "IQ"])
   expect card.number == :repaired("XY1002345") and card.number_form == :in_form
-  expect described(card.repairs) == "1:9 O>0, 1:10 O>0"
+  expect described(card.repairs) == ["number 1:9 O>0", "number 1:10 O>0"]
 }
 
 test "Germany's forms go by the code that's returned" {
-  scan = lines("P<D<<", british)
+  scan = two_lines("P<D<<SMITH<<JOHN", british)
   expect read_document_with_forms(scan, today, 1, [form("P D #########")]).number_form == :in_form
   expect read_document_with_forms(scan, today, 1, [form("P DEU #########")]).number_form == :no_form
 }
 
 test "no form applies to a long number" {
-  card = scanned("""
+  card = read_with_listed("""
     I<UTOD23145890<7349<<<<<<<<<<<
     8803115M3106028UTO<<<<<<<<<<<0
     SMITH<<JOHN<<<<<<<<<<<<<<<<<<<
@@ -219,13 +220,13 @@ const misread_card = """
   """
 
 test "a card's number that a form rescues confirms its dates" {
-  expect_repair(scanned(misread_card), "533401372", "1:6 S>5, 1:10 O>0")
+  expect_repair(read_with_listed(misread_card), "533401372", ["number 1:6 S>5", "number 1:10 O>0"])
 }
 
 test "a number in form is unconfirmed if the optional data needs a guess" {
-  card = scanned(misread_card.replace("880311", "000311"))
+  card = read_with_listed(misread_card.replace("880311", "000311"))
   expect card.number == :unconfirmed(["533401372"]) and card.number_form == :in_form
-  expect card.has_unconfirmed_dates() and described(card.repairs) == "1:21 0>Q"
+  expect card.has_unconfirmed_dates() and described(card.repairs) == ["optional_data 1:21 0>Q"]
   expect card.blind_spots == []
 }
 
@@ -246,5 +247,5 @@ test "too many forms fail the call, whatever the scan" {
     1,
     List.filled(1_001, listed[0]),
   ) fails :too_many(1_001)
-  expect scanned("") fails UnknownLayout { .. }
+  expect read_with_listed("") fails UnknownLayout { .. }
 }

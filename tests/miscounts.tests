@@ -8,21 +8,12 @@ import ../reader/dates { BirthDate }
 import ../reader/forms { Form }
 import ../reader/layout { UnknownLayout }
 import ../reader/names { Name }
-import ../reader/swaps { Swap }
+import ./helpers { british, described, scanned, two_lines }
 import ./issuer { today }
 
-const british = "5364013723GBR8803115M3106028<<<<<<<<<<<<<<08"
 const john_smith = Name { surname: "SMITH", given_names: "JOHN", may_be_cut_short: false }
 
-fn first_line(length: Size) -> Text { "P<GBRSMITH<<JOHN".pad_end(length, '<') }
-
-fn passport(length: Size) -> Text { "{first_line(length)}\n{british}" }
-
-fn scanned(scan: Str) -> Document { read_document(scan, today, 1) }
-
-fn described(swaps: [Swap]) -> Text {
-  swaps.map(each => "{each.line}:{each.column} {each.scanned}>{each.replacement}").join(", ")
-}
+fn with_name_line_of(length: Size) -> Text { two_lines("P<GBRSMITH<<JOHN", british, length) }
 
 fn expect_refusal(scan: Str, lengths: [Size]) {
   _ = scanned(scan) catch refusal {
@@ -34,45 +25,45 @@ fn expect_refusal(scan: Str, lengths: [Size]) {
 }
 
 test "a name line that's too short gets fillers, which aren't repairs" {
-  document = scanned(passport(43))
+  document = scanned(with_name_line_of(43))
   expect document.name == :unchecked(john_smith) and document.name_line == :lengthened(1)
   expect document.number == :verified("536401372")
   expect document.birth_date == :verified(BirthDate { year: 1988, month: 3, day: 11 })
   expect document.expiry_date == :verified(Date { year: 2031, month: 6, day: 2 })
-  expect document.repairs == [] and described(document.blind_spots) == "2:3 6>G"
-  expect scanned(passport(39)) == Document { ..document, name_line: :lengthened(5) }
-  expect scanned(passport(44)) == Document { ..document, name_line: :as_scanned }
+  expect document.repairs == [] and described(document.blind_spots) == ["number 2:3 6>G"]
+  expect scanned(with_name_line_of(39)) == Document { ..document, name_line: :lengthened(5) }
+  expect scanned(with_name_line_of(44)) == Document { ..document, name_line: :as_scanned }
 }
 
 test "a name line that's too long loses fillers" {
-  exact = scanned(passport(44))
-  expect scanned(passport(45)) == Document { ..exact, name_line: :shortened(1) }
-  expect scanned(passport(49)) == Document { ..exact, name_line: :shortened(5) }
+  exact = scanned(with_name_line_of(44))
+  expect scanned(with_name_line_of(45)) == Document { ..exact, name_line: :shortened(1) }
+  expect scanned(with_name_line_of(49)) == Document { ..exact, name_line: :shortened(5) }
 }
 
 test "a miscount of more than five is refused" {
-  expect_refusal(passport(38), [38, 44])
-  expect_refusal(passport(50), [50, 44])
+  expect_refusal(with_name_line_of(38), [38, 44])
+  expect_refusal(with_name_line_of(50), [50, 44])
 }
 
 test "only fillers are dropped" {
-  expect_refusal("{first_line(44)}K\n{british}", [45, 44])
-  expect_refusal("{first_line(44)}C<\n{british}", [46, 44])
+  expect_refusal(with_name_line_of(44).replace("\n", "K\n"), [45, 44])
+  expect_refusal(with_name_line_of(44).replace("\n", "C<\n"), [46, 44])
 }
 
 test "the other line has to be exactly right" {
   length: Size = each(44, 43)
-  expect_refusal(passport(length).replace("<08", "08"), [length, 43])
-  expect_refusal(passport(length) + "<", [length, 45])
+  expect_refusal(with_name_line_of(length).replace("<08", "08"), [length, 43])
+  expect_refusal(with_name_line_of(length) + "<", [length, 45])
 }
 
 test "a miscount is forgiven with forms too, and moves no repair" {
-  scan = passport(42).replace("GBRSMITH", "6BRSM1TH").replace("536", "53G")
+  scan = with_name_line_of(42).replace("GBRSMITH", "6BRSM1TH").replace("536", "53G")
   forms = [Form { letter: "P", issuer: "GBR", pattern: "#########" }]
   document = read_document_with_forms(scan, today, each(0, 1, 2), forms)
   expect document.name_line == :lengthened(2)
   expect document.number == :repaired("536401372") and document.number_form == :in_form
-  expect described(document.repairs) == "1:3 6>G, 1:8 1>I, 2:3 G>6"
+  expect described(document.repairs) == ["issuing_state 1:3 6>G", "name 1:8 1>I", "number 2:3 G>6"]
 }
 
 const short_card = """
@@ -91,24 +82,24 @@ test "the name's line is the last of three" {
 
 test "the other line's length decides the layout" {
   second_line = "5364013723GBR8803115M3106028<<<<<<<<"
-  visa = scanned("V{first_line(40)[1..]}\n{second_line}")
+  visa = scanned(two_lines("V<GBRSMITH<<JOHN", second_line, 40))
   expect visa.layout == :mrv_b and visa.name_line == :shortened(4)
   expect visa.number == :verified("536401372")
-  expect_refusal("V{first_line(44)[1..]}\n{second_line}", [44, 36])
+  expect_refusal(two_lines("V<GBRSMITH<<JOHN", second_line, 44), [44, 36])
 }
 
 test "a miscount elsewhere on the line isn't looked for" {
-  joined = scanned(passport(44).replace("SMITH<<", "SMITH<"))
+  joined = scanned(with_name_line_of(44).replace("SMITH<<", "SMITH<"))
   expect joined.name == :unchecked(Name { ..john_smith, surname: "SMITH JOHN", given_names: "" })
   expect joined.name_line == :lengthened(1) and joined.repairs == []
-  moved = scanned(passport(44).replace("P<", "P"))
+  moved = scanned(with_name_line_of(44).replace("P<", "P"))
   expect moved.name == :unchecked(Name { ..john_smith, surname: "MITH" })
   expect moved.issuing_state == :unreadable("BRS") and moved.name_line == :lengthened(1)
 }
 
 // Whether the answer warns of a shift, which is the same with forms.
 fn is_shifted(start: Str, length: Size, nationality: Str) -> Bool {
-  scan = "{start.pad_end(length, '<')}\n{british.replace("GBR", nationality)}"
+  scan = two_lines(start, british.replace("GBR", nationality), length)
   forms =
     ["GBR", "USA", "D"].map(state => Form { letter: "P", issuer: state, pattern: "#########" })
   is_warned = scanned(scan).may_be_shifted
@@ -189,6 +180,6 @@ test "a name that fills its field is still marked, whichever character its line 
 
 test "an added filler is a K's neighbour, and is in the text of an unreadable name" {
   card = short_card.replace("SMITH<<JOHN<<<<<<<<<<<<<<<<", "WOLFESCHLEGELSTEINHAUSENBERK")
-  expect described(scanned(card).blind_spots) == "3:28 K><"
+  expect described(scanned(card).blind_spots) == ["name 3:28 K><"]
   expect scanned(card.replace("WOLF", "W?LF")).name == :unreadable("W?LFESCHLEGELSTEINHAUSENBERK<<")
 }
