@@ -33,6 +33,14 @@ test "a clean document is verified, with no repairs" (seed: u64, guesses: Guesse
   }
 }
 
+// Whether a blind spot at the misread place offers the character that was issued there.
+fn has_blind_spot_at(document: Document, issued: Issued, wrong_at: Int) -> Bool {
+  document.blind_spots.any(spot => {
+    issued.index_of(spot.line, spot.column) == wrong_at
+      and spot.replacement == issued.chars[wrong_at]
+  })
+}
+
 test "one look-alike in a number never gives a wrong one without warning" (seed: u64) {
   var rng = random.new(seed)
   for _ in 0..10 {
@@ -48,10 +56,7 @@ test "one look-alike in a number never gives a wrong one without warning" (seed:
     expect document.birth_date.settled() == if is_in_doubt { none } else { issued.born }
     expect document.expiry_date.settled() == if is_in_doubt { none } else { issued.expires }
     expect match document.number {
-      :verified(number) => number == issued.number or document.blind_spots.any(spot => {
-        issued.index_of(spot.line, spot.column) == wrong_at
-          and spot.replacement == issued.chars[wrong_at]
-      })
+      :verified(number) => number == issued.number or has_blind_spot_at(document, issued, wrong_at)
       :repaired(number) => number == issued.number
       :ambiguous(numbers) => numbers.has(issued.number)
       :unreadable(_) => is_in_doubt
@@ -70,11 +75,7 @@ fn expect_no_silent_error(edit rng: Rng, issued: Issued, wrong_at: Int, guesses:
   var chars = copy issued.chars
   chars[wrong_at] = misread(edit rng, chars[wrong_at])
   document = read_document(issued.lines(chars), today, guesses)
-  is_warned = document.blind_spots.any(spot => {
-    issued.index_of(spot.line, spot.column) == wrong_at
-      and spot.replacement == issued.chars[wrong_at]
-  })
-
+  is_warned = has_blind_spot_at(document, issued, wrong_at)
   expect is_warned or not is_wrong(document.number, issued.number)
   expect is_warned or not is_wrong(document.optional_data, issued.optional_data)
   expect not is_wrong(document.birth_date, issued.born)
@@ -292,10 +293,8 @@ test "one look-alike never gives a wrong number without warning, if its form is 
       document = read_document_with_forms(issued.lines(chars), today, guesses, forms)
       expect document.birth_date == :verified(issued.born)
       expect match document.number {
-        :verified(number) => number == issued.number or document.blind_spots.any(spot => {
-          issued.index_of(spot.line, spot.column) == wrong_at
-            and spot.replacement == issued.chars[wrong_at]
-        })
+        :verified(number) =>
+          number == issued.number or has_blind_spot_at(document, issued, wrong_at)
         :repaired(number) => number == issued.number
         :ambiguous(numbers) => numbers.has(issued.number)
         else => false
