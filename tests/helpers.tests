@@ -1,6 +1,8 @@
-// Writes scans, reads them and describes their swaps, for the tests that give examples.
+// Helpers that the tests share, to write a scan, read it and describe the answer.
 
 import ../passport_lines { Document, read_document }
+import ../reader/candidates { Guesses }
+import ../reader/layout { UnknownLayout }
 import ../reader/swaps { Swap }
 import ./issuer { today }
 
@@ -15,6 +17,16 @@ pub fn two_lines(start: Str, second_line: Str, length: Size? = none) -> Text {
 
 // Reads a scan with no forms, and one guess.
 pub fn scanned(scan: Str) -> Document { read_document(scan, today, 1) }
+
+// Expects the scan to be refused, with these as the lengths of its lines.
+pub fn expect_refusal(scan: Str, lengths: [Size], guesses: Guesses = 1) {
+  _ = read_document(scan, today, guesses) catch refusal {
+    expect refusal == UnknownLayout { line_lengths: lengths }
+    return
+  }
+
+  panic("the scan was read")
+}
 
 // Each swap as "field line:column scanned>replacement".
 pub fn described(swaps: [Swap]) -> List<Text> {

@@ -6,23 +6,13 @@ import ../passport_lines { Document, read_document, read_document_with_forms }
 import ../reader/candidates { Guesses }
 import ../reader/dates { BirthDate }
 import ../reader/forms { Form }
-import ../reader/layout { UnknownLayout }
 import ../reader/names { Name }
-import ./helpers { british, described, scanned, two_lines }
+import ./helpers { british, described, expect_refusal, scanned, two_lines }
 import ./issuer { today }
 
 const john_smith = Name { surname: "SMITH", given_names: "JOHN", may_be_cut_short: false }
 
 fn with_name_line_of(length: Size) -> Text { two_lines("P<GBRSMITH<<JOHN", british, length) }
-
-fn expect_refusal(scan: Str, lengths: [Size]) {
-  _ = scanned(scan) catch refusal {
-    expect refusal == UnknownLayout { line_lengths: lengths }
-    return
-  }
-
-  panic("the scan was read")
-}
 
 test "a name line that's too short gets fillers, which aren't repairs" {
   document = scanned(with_name_line_of(43))

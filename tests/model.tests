@@ -11,6 +11,7 @@ import ../reader/readings { Reading }
 import ../reader/slots { Field }
 import ../reader/states
 import ../reader/swaps { Swap }
+import ./helpers { expect_refusal }
 import ./issuer { Issued, alphabet, check_digit, letter_for, text_at, today, yymmdd }
 
 const digits = "0123456789"
@@ -351,7 +352,33 @@ fn Part.swap(self, issued: Issued, index: Int, replacement: Char) -> Swap {
   Swap { field: @field, line: at / width + 1, column: at % width + 1, scanned, replacement }
 }
 
+fn Part.repairs(self, issued: Issued, reading: Reading<Text>) -> List<Swap> {
+  text = reading.settled() else return []
+  changed = List.filled_by(text.size, at => at).filter(at => text[at] != @scanned[at])
+  changed.map(at => @swap(issued, at, Char(text[at])))
+}
+
 const blind_swaps = [('6', 'G'), ('G', '6'), ('K', '<')]
+
+// If the number is in form, in_form has it once for each form that applies. Otherwise that's empty.
+fn Part.blind_spots(self, issued: Issued, reading: Reading<Text>, in_form: [Part]) -> List<Swap> {
+  text = reading.settled() else return []
+  if @field == :name { return doubtful_ks(text).map(at => @swap(issued, at, '<')) }
+  if reading is :unchecked(_) { return [] }
+  var spots = List<Swap>()
+  for at, char in text.char_list() {
+    (_, twin) = blind_swaps.first_where(pair => pair.0 == char) else continue
+    ends_number = @field == :number and twin == '<' and at > 10
+    other: Text = if ends_number { text[..at] } else { with_char(text, at, twin) }
+    is_ruled_out =
+      @field == :number and not in_form.is_empty() and not in_form.any(each => each.fits(other))
+    if @passes(other) and not is_ruled_out {
+      spots.push(Swap { ..@swap(issued, at, twin), scanned: char })
+    }
+  }
+
+  spots
+}
 
 // Each K that has a filler or another K beside it, in a name with no given names.
 fn doubtful_ks(name: Str) -> List<Int> {
@@ -396,62 +423,64 @@ fn is_issuer_borne_out(parts: [Part], modeled: [Reading<Text>]) -> Bool {
   [Field.issuing_state, Field.nationality].all(field => modeled[Int(field)].settled() == scanned)
 }
 
+// What the reader should say of a scan. The outcomes are written as `outcomes` writes the reader's.
+data Answer {
+  fillers_added: Int,
+  may_be_shifted: Bool,
+  outcomes: List<Text>,
+  number_form: FormFit,
+  repairs: List<Swap>,
+  blind_spots: List<Swap>,
+}
+
+// Returns none if the scan should be refused.
+fn answer_for(issued: Issued, lines: [Text], guesses: Int, forms: [Form]) -> Answer? {
+  (chars, added) = try recounted(lines)
+  parts = parts_of(issued, chars)
+  formed = by_form(parts, forms, guesses)
+  (modeled, fit) = readings_by_form(issued, parts, formed, guesses)
+  in_form: List<Part> = if fit == :in_form { formed } else { [] }
+  repairs = parts.flat_map(part => part.repairs(issued, modeled[Int(part.field)]))
+  blind_spots = parts.flat_map(part => part.blind_spots(issued, modeled[Int(part.field)], in_form))
+  Answer {
+    fillers_added: added,
+    may_be_shifted: lines.size == 2 and added != 0 and not is_issuer_borne_out(parts, modeled),
+    outcomes: modeled_outcomes(parts, modeled, added),
+    number_form: fit,
+    repairs: repairs.sorted_by(each => (each.line, each.column)),
+    blind_spots: blind_spots.sorted_by(each => (each.line, each.column)),
+  }
+}
+
+fn modeled_outcomes(parts: [Part], modeled: [Reading<Text>], added: Int) -> List<Text> {
+  parts.filter(part => part.field != :composite_digit).map(part => {
+    // Added fillers don't show that a name has ended.
+    unseen = if part.field == :name { max(added, 0) } else { 0 }
+    outcome(modeled[Int(part.field)], text => part.value(text[..text.size - unseen]))
+  })
+}
+
 fn expect_agreement(issued: Issued, chars: [Char], guesses: Guesses, forms: [Form] = []) {
   expect_agreement_on(issued, issued.lines(chars), guesses, forms)
 }
 
 fn expect_agreement_on(issued: Issued, scan: Str, guesses: Guesses, forms: [Form]) {
   lines = scan.lines().map(line => Text(line))
-  (chars, added) = recounted(lines) else {
+  expected = answer_for(issued, lines, guesses, forms) else {
     expect read_document_with_forms(scan, today, guesses, forms) fails UnknownLayout { .. }
-    _ = read_document(scan, today, guesses) catch refusal {
-      expect refusal.line_lengths == lines.map(line => line.size)
-      return
-    }
-
-    panic("the scan was read")
-  }
-
-  parts = parts_of(issued, chars)
-  formed = by_form(parts, forms, guesses)
-  (modeled, fit) = readings_by_form(issued, parts, formed, guesses)
-  var expected = List<Text>(), repairs = List<Swap>(), blind_spots = List<Swap>()
-  for field, reading in modeled {
-    part = parts[field]
-
-    // Added fillers don't show that a name has ended.
-    unseen = if part.field == :name { max(added, 0) } else { 0 }
-    if part.field != :composite_digit {
-      expected.push(outcome(reading, text => part.value(text[..text.size - unseen])))
-    }
-
-    text = reading.settled() else continue
-    if part.field == :name {
-      blind_spots.extend(doubtful_ks(text).map(at => part.swap(issued, at, '<')))
-    }
-
-    for at, char in text.char_list() {
-      if text[at] != part.scanned[at] { repairs.push(part.swap(issued, at, char)) }
-      (_, twin) = blind_swaps.first_where(pair => pair.0 == char) else continue
-      ends_number = part.field == :number and twin == '<' and at > 10
-      other: Text = if ends_number { text[..at] } else { with_char(text, at, twin) }
-      is_ruled_out =
-        part.field == :number and fit == :in_form and not formed.any(each => each.fits(other))
-      if reading is not :unchecked(_) and part.passes(other) and not is_ruled_out {
-        blind_spots.push(Swap { ..part.swap(issued, at, twin), scanned: char })
-      }
-    }
+    expect_refusal(scan, lines.map(line => line.size), guesses)
+    return
   }
 
   document = read_document_with_forms(scan, today, guesses, forms)
-  if fit == :no_form { expect document == read_document(scan, today, guesses) }
+  if expected.number_form == :no_form { expect document == read_document(scan, today, guesses) }
 
-  expect document.layout == issued.layout and fillers_added(document.name_line) == added
-  expect document.may_be_shifted
-    == (lines.size == 2 and added != 0 and not is_issuer_borne_out(parts, modeled))
-  expect outcomes(document) == expected and document.number_form == fit
-  expect document.repairs == repairs.sorted_by(each => (each.line, each.column))
-  expect document.blind_spots == blind_spots.sorted_by(each => (each.line, each.column))
+  expect document.layout == issued.layout
+  expect fillers_added(document.name_line) == expected.fillers_added
+  expect document.may_be_shifted == expected.may_be_shifted
+  expect outcomes(document) == expected.outcomes and document.number_form == expected.number_form
+  expect document.repairs == expected.repairs
+  expect document.blind_spots == expected.blind_spots
 }
 
 // Misreads a few characters at these places, mostly as look-alikes.
