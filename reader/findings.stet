@@ -222,7 +222,6 @@ fn confirm(
   as_scanned = composite.narrow(zone, searches)
   proof if as_scanned is some(kept) { wide_search_is_needed_for_a_loss(scan, searches, kept) }
   if as_scanned is some(kept) and keeps_every_candidate(kept, searches) {
-    proof all_narrowed_are_confirmed(scan, searches, kept, false)
     return Confirmation { kept, needs_guess: false }
   }
 

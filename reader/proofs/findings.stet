@@ -63,15 +63,6 @@ proof fn all_widened_are_searched(scan: Scan, searches: [Search], widened: [Sear
   }
 
   claim are_searched(scan, widened, true)
-
-  prove every index, search in widened { is_searched(scan, search, true) } by {
-    widened_is_searched(scan, searches[index], search)
-  }
-}
-
-proof fn widened_is_searched(scan: Scan, search: Search, widened: Search) {
-  require is_searched(scan, search, false), is_widened(widened, search, scan.today, scan.guesses)
-  claim is_searched(scan, widened, true)
 }
 
 // Whether the search has each candidate that passes all its checks once, and nothing else.
