@@ -29,8 +29,8 @@
 **Scans and fields**
 - The library drops a scan's spaces and blank lines, and a byte order mark at its very start. They aren't
   listed as repairs.
-- The look-alikes are 0, O, D and Q; 1 and I; 2 and Z; 5 and S; 6 and G; 8 and B; and K read for `<`.
-  Any other character that doesn't belong, such as a lower-case letter, makes its field unreadable.
+- A character that doesn't belong in its field and has no look-alike that does, such as a lower-case
+  letter, makes that field unreadable.
 - The composite digit is one of the checks on the number, both dates and the optional data. If it
   fails, or one of those is unreadable, none of them is verified or repaired.
 - A state or a nationality has to be a code of ISO 3166 or Doc 9303, which reader/states.stet lists.

@@ -47,7 +47,7 @@ pub table look_alikes(scanned: Char) -> List<Char> {
   else => []
 }
 
-// The table has just the look-alikes that NOTES.md lists.
+// The table has just the look-alikes that README.md lists.
 claim every scanned: Char {
   every other: Char {
     look_alikes(scanned).has(other) == looks_like(scanned, other)
