@@ -43,6 +43,8 @@ pub fn of(
   found = List.filled_by(searches.size, index => {
     check = check_of(searches[index].slot, zone.layout, fit, confirmation)
     proof check_is_right(scan, searches[index].slot, fit, confirmation)
+
+    // A field that isn't confirmed keeps all its own candidates.
     search = if check == :passed and confirmation is some(confirmed) {
       confirmed.kept[index]
     } else {
@@ -97,6 +99,8 @@ fn search_fields(
   (searches, fit)
 }
 
+// Decides how far a field's candidates are confirmed. The confirmation is none if no combination
+// passes the composite digit.
 fn check_of(slot: Slot, layout: Layout, fit: FormFit, confirmation: Confirmation?) -> Check {
   if slot.field == :number and fit == :out_of_form { return :unconfirmed }
   if not composite.covers(layout, slot.field) {
